@@ -1,0 +1,148 @@
+// Says whether a board keeps the puzzle's two rules: faces that touch agree, and each wall shows
+// its total.
+import ./board { Board }
+import ./die { Pips, most_pips }
+import ./side { Side }
+
+pub data Wall {
+  side: Side,
+  target: Int,
+  total: Int,  // The pips that it shows so far.
+  gaps: Int,   // How many of its faces have no die yet.
+}
+
+// A wall is `short` if it couldn't reach its target even with the most pips in every gap.
+pub type Standing = unfinished | met | over | short
+
+pub fn Wall.standing(self) -> Standing {
+  claim (result == :met) == (@gaps == 0 and @total == @target)
+
+  if @total > @target { return :over }
+  if @total + @gaps * most_pips < @target { return :short }
+  if @gaps == 0 { :met } else { :unfinished }
+}
+
+// Whether a slot's face is in the open air. This goes by the cells alone, so that the claims don't
+// depend on how the code finds neighbors.
+pub spec fn is_outside(board: Board, slot: Int, side: Side) -> Bool {
+  cells = board.puzzle.shape.cells
+  0 <= slot < cells.size and not cells.any(other => cells[slot].touches(side, other))
+}
+
+pub spec fn exposed_pips(board: Board, slot: Int, side: Side) -> Int {
+  if is_outside(board, slot, side) { board.slot_shows(slot, side) else 0 } else { 0 }
+}
+
+pub spec fn is_gap(board: Board, slot: Int, side: Side) -> Bool {
+  is_outside(board, slot, side) and board.occupants[slot] is none
+}
+
+pub spec fn wall_total(board: Board, side: Side) -> Int {
+  range_list(0, board.size()).sum(slot => exposed_pips(board, slot, side))
+}
+
+// A wall is all of the exposed faces that look one way, such as every tread of a stair.
+pub fn wall(board: Board, side: Side) -> Wall {
+  claim result.side == side and result.target == board.puzzle.target(side)
+  claim result.total == wall_total(board, side)
+  claim result.gaps == range_list(0, board.size()).count(slot => is_gap(board, slot, side))
+
+  var total = 0, gaps = 0
+  for slot in 0..board.size() {
+    if not board.puzzle.shape.is_exposed(slot, side) { continue }
+    if board.slot_shows(slot, side) is some(pips) { total += pips } else { gaps += 1 }
+  }
+
+  Wall { side, target: board.puzzle.target(side), total, gaps }
+}
+
+pub fn walls(board: Board) -> List<Wall> { Side.all.map(side => wall(board, side)) }
+
+// Where two dice touch. The `other` slot is on that `side` of the first.
+pub data Seam { slot: Int, side: Side, other: Int, pips: Pips, other_pips: Pips }
+
+pub fn Seam.agrees(self) -> Bool { @pips == @other_pips }
+
+fn seam_at(board: Board, slot: Int, side: Side) -> Seam? {
+  require 0 <= slot < board.size()
+  claim (result?.agrees() else true)
+    == every other in 0..board.size() { is_peaceful(board, slot, side, other) }
+
+  other = try board.puzzle.shape.neighbor(slot, side)
+  pips = try board.slot_shows(slot, side)
+  Seam { slot, side, other, pips, other_pips: try board.slot_shows(other, side.opposite()) }
+}
+
+// Whether the faces between two slots agree, or have no need to.
+pub spec fn is_peaceful(board: Board, slot: Int, side: Side, other: Int) -> Bool {
+  cells = board.puzzle.shape.cells
+  if 0 <= slot < cells.size
+      and 0 <= other < cells.size
+      and cells[slot].touches(side, cells[other]) {
+    (near, far) = (board.slot_shows(slot, side), board.slot_shows(other, side.opposite()))
+    near is none or far is none or near == far
+  } else {
+    true
+  }
+}
+
+pub spec fn all_faces_agree(board: Board) -> Bool {
+  every slot in 0..board.size() {
+    every side: Side {
+      every other in 0..board.size() { is_peaceful(board, slot, side, other) }
+    }
+  }
+}
+
+// Every seam has just one slot from which it's on one of these sides.
+const leading_sides: [Side; 3] = [:top, :south, :east]
+
+// Each pair of touching faces, once.
+pub fn seams(board: Board) -> List<Seam> {
+  claim result.all(seam => seam.agrees()) == all_faces_agree(board)
+
+  var found = List<Seam>()
+  for slot in 0..board.size() {
+    invariant found.all(seam => seam.agrees())
+      == every done in 0..slot { leads_peacefully(board, done) }
+
+    found.append(seams_from(board, slot))
+  }
+
+  found
+}
+
+spec fn leads_peacefully(board: Board, slot: Int) -> Bool {
+  every other in 0..board.size() {
+    is_peaceful(board, slot, :top, other)
+      and is_peaceful(board, slot, :south, other)
+      and is_peaceful(board, slot, :east, other)
+  }
+}
+
+fn seams_from(board: Board, slot: Int) -> List<Seam> {
+  require 0 <= slot < board.size()
+  claim result.all(seam => seam.agrees()) == leads_peacefully(board, slot)
+
+  leading_sides.filter_map(side => seam_at(board, slot, side))
+}
+
+pub fn disagreements(board: Board) -> List<Seam> {
+  claim result.is_empty() == all_faces_agree(board)
+
+  seams(board).filter(seam => not seam.agrees())
+}
+
+pub spec fn keeps_the_rules(board: Board) -> Bool {
+  (every slot in 0..board.size() { board.occupants[slot] is not none })
+    and all_faces_agree(board)
+    and (every side: Side { wall_total(board, side) == board.puzzle.target(side) })
+}
+
+pub fn is_solved(board: Board) -> Bool {
+  claim result == keeps_the_rules(board)
+
+  board.occupants.all(die => die is not none)
+    and disagreements(board).is_empty()
+    and Side.all.all(side => wall(board, side).total == board.puzzle.target(side))
+}
