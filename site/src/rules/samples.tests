@@ -13,7 +13,12 @@ pub fn empty_step() -> Board {
     Die { faces: [2, 4, 1, 1, 5, 8] },
     Die { faces: [3, 7, 6, 2, 1, 2] },
   ]
-  Board(Puzzle.of(Shape("## #."), dice, [5, 5, 9, 6, 6, 2]) else panic("the dice differ"))
+  Board(step_of(dice))
+}
+
+pub fn step_of(dice: [Die]) -> Puzzle {
+  Puzzle.of(Shape("## #."), dice, [5, 5, 9, 6, 6, 2])
+    else panic("the step needs three different dice")
 }
 
 // The step, with the right dice in these slots.

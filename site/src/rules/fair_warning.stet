@@ -1,0 +1,62 @@
+// The proof that a warning never talks a player out of a block that they could have finished.
+import ./board { Board }
+import ./die { most_pips }
+import ./fit
+import ./judge { exposed_pips, is_gap, is_outside }
+import ./side { Side }
+
+// Whether `finished` has all the dice that `board` has placed, in the same slots and orientations.
+spec fn continues(finished: Board, board: Board) -> Bool {
+  identical(finished.puzzle, board.puzzle) and every slot in 0..board.size() {
+    if board.occupants[slot] is some(die) {
+      finished.occupants[slot] == die and finished.poses[die] == board.poses[die]
+    }
+  }
+}
+
+// If there's any way to solve the puzzle by adding dice to a board, none of its slots is hopeless.
+pub proof fn never_cries_wolf(board: Board, finished: Board, slot: Int) {
+  require continues(finished, board) and judge.keeps_the_rules(finished)
+  claim not fit.is_hopeless(board, slot)
+
+  if 0 <= slot < board.size()
+      and board.occupants[slot] is none
+      and finished.occupants[slot] is some(die) {
+    prove every side: Side {
+      fit.need(board, slot, side).allows(finished.die_shows(die, side))
+    } by {
+      meets_need(board, finished, slot, die, side)
+    }
+
+    prove fit.suits(board, slot, die, finished.poses[die])
+  }
+}
+
+proof fn meets_need(board: Board, finished: Board, slot: Int, die: Int, side: Side) {
+  require continues(finished, board) and judge.keeps_the_rules(finished)
+  require 0 <= slot < board.size()
+    and board.occupants[slot] is none
+    and finished.occupants[slot] == die
+  claim fit.need(board, slot, side).allows(finished.die_shows(die, side))
+
+  if board.puzzle.shape.neighbor(slot, side) is some(other) {
+    prove judge.is_peaceful(finished, slot, side, other)
+  } else {
+    fills_gaps(board, finished, slot, side, board.size())
+  }
+}
+
+// Among the first `count` slots, what a wall gains is this slot's pips, and up to the most pips for
+// each of its other gaps.
+proof fn fills_gaps(board: Board, finished: Board, slot: Int, side: Side, count: Int) {
+  require continues(finished, board) and is_gap(board, slot, side) and 0 <= count <= board.size()
+
+  spec slots = range_list(0, count)
+  spec gained = slots.sum(it => exposed_pips(finished, it, side))
+    - slots.sum(it => exposed_pips(board, it, side))
+  spec own = if slot < count { exposed_pips(finished, slot, side) } else { 0 }
+  spec other_gaps = slots.count(it => is_gap(board, it, side)) - (if slot < count { 1 } else { 0 })
+  claim own <= gained <= own + other_gaps * most_pips
+
+  if count > 0 { fills_gaps(board, finished, slot, side, count - 1) }
+}
