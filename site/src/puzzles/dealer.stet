@@ -1,0 +1,88 @@
+// Deals the puzzles. A level and a deal's number always give the same one.
+import random { Rng }
+import ../rules/board { Board }
+import ../rules/die { Die }
+import ../rules/judge
+import ../rules/orientation { Orientation, orientations, upright }
+import ../rules/puzzle { Puzzle }
+import ../rules/shape { Shape }
+import ../rules/side { Side }
+import ./levels { Level }
+import ./numbering
+import ./solver
+
+pub data Deal { start: Board, answer: Board }
+
+// After this many deals that were too hard, the next ones get another given die.
+const tries_before_easing = 30
+
+pub fn deal(level: Level, number: Int) -> Deal {
+  claim judge.keeps_the_rules(result.answer)
+
+  shape = Shape(level.plan)
+  var rng = random.stream(number, level.number())
+  var tries = 0
+  loop {
+    answer = finished_block(shape, edit rng) else continue
+    givens = min(level.givens + tries / tries_before_easing, shape.size() - 1)
+
+    // The last slot is the nearest to the player, so leaving it empty lets them see into the block.
+    start = take_apart(answer, rng.sample(shape.slots()[..shape.size() - 1], givens))
+    if judge.is_solved(answer) and solver.is_fair(start, level.wrong_moves) {
+      return Deal { start, answer }
+    }
+
+    tries += 1
+  }
+}
+
+// A solved board, whose dice are in no order and all had to be rolled.
+fn finished_block(shape: Shape, edit rng: Rng) -> Board? {
+  numbered = try numbering.number_block(shape, edit rng)
+  var homes = shape.slots()
+  rng.shuffle(edit homes)
+  rolled = orientations.filter(pose => pose != upright)
+  poses = List.filled_by(shape.size(), _ => rolled[rng.below(rolled.size)])
+  dice = List.filled_by(shape.size(), die => before_rolling(numbered[homes[die]], poses[die]))
+
+  var board = Board(try Puzzle.of(shape, dice, wall_totals(shape, numbered)))
+  for die, slot in homes {
+    board.place(die, slot)
+    board.orient(die, poses[die])
+  }
+
+  board
+}
+
+// The die that looks like `wanted` once it has been rolled to `pose`.
+fn before_rolling(wanted: Die, pose: Orientation) -> Die {
+  var die = copy wanted
+  for side in Side.all {
+    die.faces[Int(pose.face_toward(side))] = wanted.shows(upright, side)
+  }
+
+  die
+}
+
+fn wall_totals(shape: Shape, numbered: [Die]) -> [Size; 6] {
+  var totals: [Size; 6] = [0; 6]
+  for slot, die in numbered {
+    for side in Side.all {
+      if shape.is_exposed(slot, side) { totals[Int(side)] += die.shows(upright, side) }
+    }
+  }
+
+  totals
+}
+
+fn take_apart(answer: Board, givens: [Int]) -> Board {
+  var board = Board(answer.puzzle)
+  for slot in givens {
+    die = answer.occupants[slot] else panic("a finished block has no empty slot")
+    board.place(die, slot)
+    board.orient(die, answer.poses[die])
+    board.fix(slot)
+  }
+
+  board
+}
