@@ -1,0 +1,61 @@
+// Where each part of a block is drawn, and which slot a point of the canvas picks.
+import ../rules/board { Board }
+import ../rules/shape { Shape }
+import ./camera { Angle, Camera }
+import ./vector { Point, Vector }
+
+// The edge of the small cube that marks an empty slot.
+pub const marker_edge = 0.42
+
+// How far the table reaches beyond the block.
+const table_margin = 0.42
+
+pub data Layout {
+  camera: Camera,
+  centers: List<Vector>,  // The middle of each slot. The block's own middle is the origin.
+  floor: F64,             // The height of the table.
+  table_radius: F64,
+}
+
+// Fits a block to a canvas, with `spacing` from the middle of one die to the next.
+pub fn Layout.new(shape: Shape, angle: Angle, spacing: F64, size: Point) -> Layout {
+  places = shape.cells.map(cell => Vector { x: F64(cell.x), y: F64(cell.y), z: F64(cell.z) })
+  var far = Vector {}
+  for place in places {
+    far = Vector { x: max(far.x, place.x), y: max(far.y, place.y), z: max(far.z, place.z) }
+  }
+
+  half = far * (spacing / 2.0) + Vector { x: 0.5, y: 0.5, z: 0.5 }
+  radius = half.x.hypot(half.z)
+  table_radius = radius + table_margin
+
+  // These bounds hold for every yaw, so the block keeps its size as it's spun.
+  (rise, tilt) = (half.y * angle.pitch.cos(), angle.pitch.sin().abs())
+  (above, below) = (rise + radius * tilt, rise + table_radius * tilt)
+  scale = max(min((size.x - 44.0) / (2.0 * table_radius), (size.y - 48.0) / (above + below)), 1.0)
+  middle = Point { x: size.x / 2.0, y: (size.y + (above - below) * scale) / 2.0 }
+  Layout {
+    camera: Camera(angle, middle, scale),
+    centers: places.map(place => (place - far / 2.0) * spacing),
+    floor: -half.y,
+    table_radius,
+  }
+}
+
+// An empty slot is see-through apart from its marker, so what's behind it can be picked too.
+pub fn Layout.slot_at(self, board: Board, point: Point) -> Int? {
+  solid = @nearest_hit(point, slot => if board.occupants[slot] is none { marker_edge } else { 1.0 })
+  solid else @nearest_hit(point, _ => 1.0)
+}
+
+fn Layout.nearest_hit(self, point: Point, edge_of: fn(Int) -> F64) -> Int? {
+  var nearest: Int? = none, best = -F64.infinity()
+  for slot, center in @centers {
+    if @camera.hit(point, center, edge_of(slot)) is some(nearness) and nearness > best {
+      nearest = slot
+      best = nearness
+    }
+  }
+
+  nearest
+}
