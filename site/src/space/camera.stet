@@ -42,3 +42,9 @@ pub fn Camera.hit(self, point: Point, center: Vector, edge: F64) -> F64? {
 
   if far <= near { near } else { none }
 }
+
+// How brightly a surface is lit, from 0 to 1. The lamp is over the viewer's left shoulder.
+pub fn Camera.light_on(self, normal: Vector) -> F64 {
+  lamp = @up * 0.72 + @to_viewer * 0.6 - @right * 0.35
+  (0.3 + 0.72 * normal.dot(lamp)).clamp(0.0, 1.0)
+}
