@@ -25,9 +25,7 @@ pub fn deal(level: Level, number: Int) -> Deal {
   loop {
     answer = finished_block(shape, edit rng) else continue
     givens = min(level.givens + tries / tries_before_easing, shape.size() - 1)
-
-    // The last slot is the nearest to the player, so leaving it empty lets them see into the block.
-    start = take_apart(answer, rng.sample(shape.slots()[..shape.size() - 1], givens))
+    start = take_apart(answer, choose_givens(shape, givens, edit rng))
     if judge.is_solved(answer) and solver.is_fair(start, level.wrong_moves) {
       return Deal { start, answer }
     }
@@ -73,6 +71,25 @@ fn wall_totals(shape: Shape, numbered: [Die]) -> [Size; 6] {
   }
 
   totals
+}
+
+// The given dice are stacked as a builder would leave them, since it's hard to see where a floating
+// one is. The last slot is the nearest to the player, so it's left empty to let them see in.
+fn choose_givens(shape: Shape, count: Int, edit rng: Rng) -> List<Int> {
+  var givens = List<Int>()
+  for _ in 0..count {
+    ready = shape.slots()[..shape.size() - 1]
+      .filter(slot => { not givens.has(slot) and is_supported(shape, slot, givens) })
+    givens.push(rng.choice(ready) else panic("every level can be built from the ground up"))
+  }
+
+  givens
+}
+
+// A die rests on the ground or on the die below it, unless it spans an opening.
+fn is_supported(shape: Shape, slot: Int, built: [Int]) -> Bool {
+  if shape.neighbor(slot, :bottom) is some(below) { return built.has(below) }
+  shape.cells[slot].y == 0 or (shape.neighbor(slot, :west) is some(pier) and built.has(pier))
 }
 
 fn take_apart(answer: Board, givens: [Int]) -> Board {
