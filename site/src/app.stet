@@ -1,11 +1,16 @@
-import ./puzzles/dealer
+import ./views/plan { Plan }
 import ./views/stage { Stage }
-
-var board = dealer.deal(:staircase, 1).start
+import ./views/tray { Tray }
 
 view Page() {
   <div class="page dark">
     <header><h1>"The Block of Dice"</h1></header>
-    <main><Stage board={@board}/></main>
+    <main>
+      <div class="scene">
+        <div class="stage"><Stage/></div>
+        <div class="map"><Plan/></div>
+      </div>
+      <div class="shelf"><Tray/></div>
+    </main>
   </div>
 }

@@ -1,11 +1,32 @@
-import test_tabs { open_tab, role }
+import test_tabs { open_tab }
+import ./driver { block, click_block, face_point, state_of, tray }
+import ./space/vector { Point }
 
 with test_tabs
 
-test "the block is drawn on a clear canvas" {
+test "a die goes from the tray to the slot that's clicked on the canvas" {
   tab = open_tab("/")
-  block = role(:img, "The block")
-  box = tab.bounding_box(block)
-  expect tab.color_at(block, box.width / 2.0, box.height / 2.0).a == 255
-  expect tab.color_at(block, 2.0, 2.0).a == 0
+  expect tray(tab) == ["141807"] and state_of(tab, "Layer 2, B2") == "vacant"
+  tab.click("Die 2")
+
+  // The empty corner's marker is in front of the dice behind it.
+  middle = (face_point(tab, :corner, 7, :top) + face_point(tab, :corner, 7, :bottom)) / 2.0
+  click_block(tab, middle)
+  expect tray(tab).is_empty() and state_of(tab, "Layer 2, B2") != "vacant"
+}
+
+test "a click on a given die only chooses it, and a click beside the block lets go" {
+  tab = open_tab("/")
+  tab.click("Die 2")
+  click_block(tab, face_point(tab, :corner, 2, :south))
+  expect tray(tab).size == 1 and tab.attribute("Layer 1, A2", "aria-pressed") == "true"
+  click_block(tab, Point { x: 200.0, y: 300.0 })
+  expect tab.attribute("Layer 1, A2", "aria-pressed") == "false"
+}
+
+test "a die can be set with the keyboard alone" {
+  tab = open_tab("/")
+  tab.press_in("Layer 2, B2", "enter")
+  tab.press_in("Die 2", "enter")
+  expect tray(tab).is_empty()
 }

@@ -20,6 +20,7 @@ pub data DiePicture {
   center: Vector = Vector {},
   edge: F64 = 0.98,
   material: Material = :ivory,
+  halo: Literal? = none,  // The color of a line round it.
 }
 
 // The radius of a die's edges, as a share of its width.
@@ -55,8 +56,8 @@ fn paint_body(pen: Pen, camera: Camera, picture: DiePicture) {
   }
 
   width = picture.edge * camera.scale
-  pen.line_width = 2.0 * rounding * width + 1.5
-  pen.stroke_style = "rgb(8 24 26 / 0.55)"
+  pen.line_width = 2.0 * rounding * width + (if picture.halo is none { 1.5 } else { 8.0 })
+  pen.stroke_style = picture.halo else "rgb(8 24 26 / 0.55)"
   pen.stroke()
 
   middle = camera.project(picture.center)

@@ -1,0 +1,32 @@
+// Steps and questions that the page tests share.
+import test_tabs { BrowserTab, TestColor, css, role }
+import ./puzzles/levels { Level }
+import ./rules/shape { Shape }
+import ./rules/side { Side }
+import ./space/camera { Angle }
+import ./space/layout { Layout }
+import ./space/vector { Point, toward }
+
+pub fn block() -> Text { role(:img, "The block") }
+
+// Where the middle of a slot's face is on the canvas, while the block is closed and hasn't been
+// turned.
+pub fn face_point(tab: BrowserTab, level: Level, slot: Int, side: Side) -> Point {
+  box = tab.bounding_box(block())
+  layout = Layout(Shape(level.plan), Angle {}, 1.0, Point { x: box.width, y: box.height })
+  layout.camera.project(layout.centers[slot] + toward(side) * 0.49)
+}
+
+pub fn click_block(tab: BrowserTab, point: Point) {
+  tab.point_at(block(), point.x, point.y)
+  tab.pointer_down()
+  tab.pointer_up()
+}
+
+pub fn tray(tab: BrowserTab) -> List<Text> {
+  tab.texts(css(".tray button")).map(it => it.replace(" ", ""))
+}
+
+pub fn state_of(tab: BrowserTab, slot: Str) -> Text {
+  tab.attribute(slot, "aria-description") else panic("every slot is described")
+}

@@ -1,0 +1,18 @@
+// The game that's on the page. The views read it here, and change it through these functions.
+import ../puzzles/dealer
+import ./play { Play }
+
+pub var play = Play(dealer.deal(:corner, 1))
+
+// The slot that the pointer or the keyboard's focus is on.
+pub var pointed_slot: Int? = none
+
+pub live board = @play.board
+
+pub fn point_at(slot: Int?) { @pointed_slot = slot }
+
+pub fn choose_die(die: Int) { @play.choose_die(die) }
+
+pub fn choose_slot(slot: Int) { @play.choose_slot(slot) }
+
+pub fn let_go() { @play.let_go() }

@@ -1,0 +1,81 @@
+// One puzzle as it's being played: the board, and what the player has chosen on it.
+import ../puzzles/dealer { Deal }
+import ../rules/board { Board }
+import ../rules/judge
+import ../rules/side { Side }
+
+// A die in the hand is still in the tray, as far as the board knows.
+pub type Focus = nothing | hand(Int) | slot(Int)
+
+pub type Play {
+  pub readonly deal: Deal,
+  pub readonly board: Board,
+  pub readonly focus: Focus = :nothing,
+}
+
+pub fn Play.new(take deal: Deal) -> Play { Play { board: deal.start, deal } }
+
+// The die that's in the hand or in the chosen slot.
+pub fn Play.chosen_die(self) -> Int? {
+  match @focus {
+    :nothing => none
+    :hand(die) => die
+    :slot(slot) => @board.occupants[slot]
+  }
+}
+
+pub fn Play.chosen_slot(self) -> Int? {
+  if @focus is :slot(slot) { slot } else { none }
+}
+
+pub fn Play.can_roll(self) -> Bool { @chosen_die() is some(die) and @board.can_move(die) }
+
+pub fn Play.can_take_out(self) -> Bool { @can_roll() and @focus is :slot(_) }
+
+// A die from the tray goes in the chosen slot if that's empty, and otherwise into the hand.
+pub fn Play.choose_die(edit self, die: Int) {
+  match @focus {
+    :slot(slot) if @board.occupants[slot] is none => @place(die, slot)
+    :hand(held) if held == die => @focus = :nothing
+    else => @focus = :hand(die)
+  }
+}
+
+// A slot takes the die that's in the hand, if it can, and becomes the chosen one.
+pub fn Play.choose_slot(edit self, slot: Int) {
+  match @focus {
+    :hand(die) if @board.can_change(slot) => @place(die, slot)
+    :slot(chosen) if chosen == slot => @focus = :nothing
+    else => @focus = :slot(slot)
+  }
+}
+
+pub fn Play.let_go(edit self) { @focus = :nothing }
+
+pub fn Play.place(edit self, die: Int, slot: Int) {
+  var next = copy @board
+  if next.place(die, slot) { @move_to(next, :slot(slot)) }
+}
+
+// Gives the chosen die a quarter turn, counterclockwise as seen from `axis`.
+pub fn Play.roll(edit self, axis: Side) {
+  die = @chosen_die() else return
+  var next = copy @board
+  next.orient(die, next.poses[die].rolled(axis))
+  @move_to(next, @focus)
+}
+
+// Moves the chosen slot's die to the hand.
+pub fn Play.take_out(edit self) {
+  if not @can_take_out() { return }
+  (some(die), some(slot)) = (@chosen_die(), @chosen_slot()) else return
+  var next = copy @board
+  next.lift(slot)
+  @move_to(next, :hand(die))
+}
+
+// The last move lets go of its die, so that one key too many can't spoil the finished block.
+fn Play.move_to(edit self, take next: Board, take focus: Focus) {
+  @focus = if judge.is_solved(next) { :nothing } else { focus }
+  @board = next
+}

@@ -1,0 +1,49 @@
+// A map of the block, a layer at a time. It reaches the slots that are buried on the canvas, and it
+// works from the keyboard.
+import ../game/game
+import ../game/words
+import ../rules/shape { Shape }
+
+pub view Plan() {
+  live shape = game.board.puzzle.shape
+  live layers = (@shape.cells.map(cell => Int(cell.y)).max() else 0) + 1
+
+  <div class="plan" role="group" aria-label="Slots, by layer">
+    for layer in reverse 0..@layers {
+      <div class="layer">
+        <span aria-hidden="true">{layer + 1}</span>
+        <div class="slots">
+          for slot in @shape.slots() if @shape.cells[slot].y == layer {
+            <SlotButton shape={@shape} slot={slot}/>
+          }
+        </div>
+      </div>
+    }
+  </div>
+}
+
+view SlotButton(shape: Shape, slot: Int) {
+  live state = state_of(slot)
+
+  <button
+    class="plain {@state.name}"
+    class.pointed={game.pointed_slot == slot}
+    style.grid-column="{shape.cells[slot].x + 1}"
+    style.grid-row="{shape.cells[slot].z + 1}"
+    aria-label={words.slot_name(shape, slot)}
+    aria-description={@state.name}
+    aria-pressed={game.play.chosen_slot() == slot}
+    on.click={game.choose_slot(slot)}
+    on.pointerenter={game.point_at(slot)}
+    on.pointerleave={game.point_at(none)}
+    on.focus={game.point_at(slot)}
+    on.blur={game.point_at(none)}
+  ></button>
+}
+
+type SlotState = vacant | given | filled
+
+fn state_of(slot: Int) -> SlotState {
+  if game.board.occupants[slot] is none { return :vacant }
+  if game.board.is_fixed[slot] { :given } else { :filled }
+}
