@@ -55,4 +55,6 @@ main {
 
 .stage { position: absolute; inset: 0 }
 .map { position: absolute; top: 12px; left: 16px }
+.view-buttons { position: absolute; top: 12px; right: 16px; display: flex; gap: 4px }
+.opener { min-width: 7.5em }
 .shelf { grid-area: shelf; border-top: 1px solid var(--line); background: var(--panel) }

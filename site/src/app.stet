@@ -1,6 +1,8 @@
+import widgets/tooltips
 import ./views/plan { Plan }
 import ./views/stage { Stage }
 import ./views/tray { Tray }
+import ./views/view_buttons { ViewButtons }
 
 view Page() {
   <div class="page dark">
@@ -9,8 +11,10 @@ view Page() {
       <div class="scene">
         <div class="stage"><Stage/></div>
         <div class="map"><Plan/></div>
+        <div class="view-buttons"><ViewButtons/></div>
       </div>
       <div class="shelf"><Tray/></div>
     </main>
+    <tooltips.Tooltips/>
   </div>
 }

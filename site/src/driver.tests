@@ -30,3 +30,9 @@ pub fn tray(tab: BrowserTab) -> List<Text> {
 pub fn state_of(tab: BrowserTab, slot: Str) -> Text {
   tab.attribute(slot, "aria-description") else panic("every slot is described")
 }
+
+// Whether a point of the canvas is within a little of a color.
+pub fn is_painted(tab: BrowserTab, point: Point, color: (Int, Int, Int)) -> Bool {
+  TestColor { r, g, b, .. } = tab.color_at(block(), point.x, point.y)
+  (r - color.0).abs() + (g - color.1).abs() + (b - color.2).abs() < 24
+}

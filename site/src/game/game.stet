@@ -1,5 +1,6 @@
 // The game that's on the page. The views read it here, and change it through these functions.
 import ../puzzles/dealer
+import ../rules/judge
 import ./play { Play }
 
 pub var play = Play(dealer.deal(:corner, 1))
@@ -8,6 +9,7 @@ pub var play = Play(dealer.deal(:corner, 1))
 pub var pointed_slot: Int? = none
 
 pub live board = @play.board
+pub live seams = judge.seams(@board)
 
 pub fn point_at(slot: Int?) { @pointed_slot = slot }
 

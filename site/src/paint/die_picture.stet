@@ -20,21 +20,28 @@ pub data DiePicture {
   center: Vector = Vector {},
   edge: F64 = 0.98,
   material: Material = :ivory,
-  halo: Literal? = none,  // The color of a line round it.
+  opacity: F64 = 1.0,
+  tints: [Literal?; 6] = [none; 6],  // A wash of color for each of its faces.
+  halo: Literal? = none,             // The color of a line round it.
 }
 
 // The radius of a die's edges, as a share of its width.
 const rounding = 0.075
 
 pub fn paint_die(pen: Pen, camera: Camera, picture: DiePicture) {
+  pen.global_alpha = picture.opacity
   paint_body(pen, camera, picture)
   for face in Side.all {
     normal = picture.rotation.apply(toward(face))
     if camera.nearness(normal) <= 0.01 { continue }
     on_square(pen, camera, picture.square(face, picture.edge), () => {
-      paint_face(pen, picture.die.faces[Int(face)], picture.material.shade(camera.light_on(normal)))
+      fill_face(pen, picture.material.shade(camera.light_on(normal)))
+      if picture.tints[Int(face)] is some(tint) { fill_face(pen, tint) }
+      paint_pips(pen, picture.die.faces[Int(face)])
     })
   }
+
+  pen.global_alpha = 1
 }
 
 fn DiePicture.square(self, face: Side, edge: F64) -> Square {
@@ -72,12 +79,15 @@ fn paint_body(pen: Pen, camera: Camera, picture: DiePicture) {
   pen.stroke()
 }
 
-fn paint_face(pen: Pen, count: Pips, color: Str) {
+fn fill_face(pen: Pen, color: Str) {
   half = 0.5 - rounding
   pen.fill_style = color
   pen.begin_path()
   pen.round_rect(-half, -half, 2.0 * half, 2.0 * half, 0.09)
   pen.fill()
+}
+
+fn paint_pips(pen: Pen, count: Pips) {
   for spot in pips.spots(count) {
     fill_circle(pen, spot, pips.radius(count) + 0.012, "rgb(0 0 0 / 0.12)")
     fill_circle(pen, spot, pips.radius(count), pips.color(count))

@@ -63,6 +63,11 @@ pub data Seam { slot: Int, side: Side, other: Int, pips: Pips, other_pips: Pips 
 
 pub fn Seam.agrees(self) -> Bool { @pips == @other_pips }
 
+// Whether this side of this slot is one of the seam's two faces.
+pub fn Seam.joins(self, slot: Int, side: Side) -> Bool {
+  (@slot == slot and @side == side) or (@other == slot and @side == side.opposite())
+}
+
 fn seam_at(board: Board, slot: Int, side: Side) -> Seam? {
   require 0 <= slot < board.size()
   claim (result?.agrees() else true)

@@ -48,3 +48,10 @@ pub fn Camera.light_on(self, normal: Vector) -> F64 {
   lamp = @up * 0.72 + @to_viewer * 0.6 - @right * 0.35
   (0.3 + 0.72 * normal.dot(lamp)).clamp(0.0, 1.0)
 }
+
+// The steepest that the viewer can look up or down, short of losing track of which way is south.
+const steepest = 1.25
+
+pub fn Angle.turned(self, yaw: F64, pitch: F64) -> Angle {
+  Angle { yaw: @yaw + yaw, pitch: (@pitch + pitch).clamp(-steepest, steepest) }
+}

@@ -35,6 +35,17 @@ pub fn Rotation.apply(self, point: Vector) -> Vector {
   point + twice * @w + axis.cross(twice)
 }
 
+// How many times wider a cube is than when it lies square, along the axis where that's most.
+pub fn Rotation.reach(self) -> F64 {
+  var extent = Vector {}
+  for side in [Side.east, Side.top, Side.south] {
+    edge = @apply(toward(side))
+    extent += Vector { x: edge.x.abs(), y: edge.y.abs(), z: edge.z.abs() }
+  }
+
+  max(extent.x, max(extent.y, extent.z))
+}
+
 // Goes this share of the way to `goal`, by the shorter way round, and arrives once it's very near.
 pub fn Rotation.eased(self, goal: Rotation, share: F64) -> Rotation {
   closeness = @dot(goal)

@@ -1,2 +1,2 @@
-canvas { position: absolute; inset: 0; width: 100%; height: 100%; touch-action: none }
+canvas { position: absolute; inset: 0; width: 100%; height: 100%; cursor: grab; touch-action: none }
 .aiming { cursor: pointer }

@@ -1,28 +1,34 @@
-// The canvas that shows the block, and takes clicks on its slots.
+// The canvas that shows the block. A click on it chooses a slot, and a drag walks round it.
 import browser
+import extra/gestures
 import ../game/game
-import ../paint/block_picture { Scene, paint_block }
+import ../game/viewpoint
+import ../paint/block_picture { paint_block }
 import ../paint/pen { fresh_pen }
-import ../space/camera { Angle }
+import ../paint/scene { Scene }
 import ../space/layout { Layout }
 import ../space/vector { Point }
 
 var canvas: HTMLCanvasElement? = none
 var size = Point {}
+var pointers = gestures.Pointers.new()
 
-live block_layout = Layout(game.board.puzzle.shape, Angle {}, 1.0, @size)
+live block_layout =
+  Layout(game.board.puzzle.shape, viewpoint.shown.angle, viewpoint.shown.spacing(), @size)
 
-live scene = Scene {
+live block_scene = Scene {
   board: game.board,
+  seams: game.seams,
   layout: @block_layout,
+  motion: viewpoint.shown,
   focus: game.play.focus,
   pointed_slot: game.pointed_slot,
 }
 
 task repaint {
-  restart on @scene, @size
+  restart on @block_scene, @size
 
-  paint_block(fresh_pen(@canvas else return, @size) else return, @scene)
+  paint_block(fresh_pen(@canvas else return, @size) else return, @block_scene)
 }
 
 fn watch_size(element: HTMLCanvasElement) {
@@ -36,6 +42,19 @@ fn slot_under(event: PointerEvent) -> Int? {
   @block_layout.slot_at(game.board, Point { x: event.x, y: event.y })
 }
 
+fn follow(event: PointerEvent) {
+  if @pointers.move(event) is some(motion) {
+    game.point_at(none)
+    viewpoint.drag_by(motion.dx, motion.dy)
+  } else if @pointers.count() == 0 {
+    game.point_at(slot_under(event))
+  }
+}
+
+fn tap(event: PointerEvent) {
+  if slot_under(event) is some(slot) { game.choose_slot(slot) } else { game.let_go() }
+}
+
 pub view Stage() {
   <canvas
     id="block"
@@ -43,8 +62,10 @@ pub view Stage() {
     role="img"
     aria-label="The block"
     on.mount={watch_size(element)}
-    on.pointermove={game.point_at(slot_under(event))}
+    on.pointerdown={if event.button == 0 { @pointers.press(event) }}
+    on.pointermove={follow(event)}
+    on.pointerup={if @pointers.lift(event) { tap(event) }}
+    on.pointercancel={@pointers.cancel(event)}
     on.pointerleave={game.point_at(none)}
-    on.click={if slot_under(event) is some(slot) { game.choose_slot(slot) } else { game.let_go() }}
   ></canvas>
 }

@@ -1,0 +1,43 @@
+// Draws what the exploded view reveals between two dice.
+import browser
+import ../rules/judge { Seam }
+import ../space/layout { Layout }
+import ../space/vector { Vector, toward }
+import ./pen { Pen, write }
+
+pub fn middle_of(layout: Layout, seam: Seam) -> Vector {
+  (layout.centers[seam.slot] + layout.centers[seam.other]) / 2.0
+}
+
+// A thread joins two faces that touch when the block is closed.
+pub fn paint_thread(pen: Pen, layout: Layout, seam: Seam) {
+  from = layout.camera.project(layout.centers[seam.slot] + toward(seam.side) * 0.49)
+  to = layout.camera.project(layout.centers[seam.other] - toward(seam.side) * 0.49)
+  pen.begin_path()
+  pen.move_to(from.x, from.y)
+  pen.line_to(to.x, to.y)
+  pen.line_width = layout.camera.scale * (if seam.agrees() { 0.04 } else { 0.07 })
+  pen.stroke_style = if seam.agrees() { "#4fd6a0" } else { "#f0384a" }
+  pen.stroke()
+}
+
+// A label gives the two numbers that disagree, starting with the upper die or the left one.
+pub fn paint_label(pen: Pen, layout: Layout, seam: Seam) {
+  middle = layout.camera.project(middle_of(layout, seam))
+  step = layout.camera.shift(toward(seam.side))
+  is_first = seam.side != :top and step.x > 0.0
+  (first, second) = if is_first {
+    (seam.pips, seam.other_pips)
+  } else {
+    (seam.other_pips, seam.pips)
+  }
+
+  pen.begin_path()
+  pen.round_rect(middle.x - 26.0, middle.y - 12.0, 52, 24, 12)
+  pen.fill_style = "#c81e32"
+  pen.fill()
+  pen.line_width = 1.5
+  pen.stroke_style = "white"
+  pen.stroke()
+  write(pen, "{first} ≠ {second}", middle, 14.0, "white")
+}

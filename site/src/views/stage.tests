@@ -1,0 +1,82 @@
+import test_tabs { BrowserTab, open_tab, wait }
+import ../driver { block, click_block, face_point, is_painted, state_of }
+import ../puzzles/levels { Level }
+import ../rules/shape { Shape }
+import ../space/camera { Angle }
+
+with test_tabs
+
+// These are the colors of the middle pips of 1, 3 and 7, and of a disagreement's label.
+const one = (211, 32, 47)
+const three = (29, 91, 216)
+const seven = (212, 42, 147)
+const label = (200, 30, 50)
+
+test "the canvas shows the given dice's faces" {
+  tab = open_tab("/")
+  wait(2s)
+  expect is_painted(tab, face_point(tab, :corner, 2, :south), seven)
+  expect is_painted(tab, face_point(tab, :corner, 3, :east), seven)
+  expect is_painted(tab, face_point(tab, :corner, 6, :south), one)
+  expect is_painted(tab, face_point(tab, :corner, 5, :top), three)
+}
+
+// Whether there's a label between two slots of the first level's exploded view.
+fn has_label(tab: BrowserTab, slot: Int, other: Int) -> Bool {
+  box = tab.bounding_box(block())
+  room = Point { x: box.width, y: box.height }
+  open = Layout(Shape(Level.corner.plan), Angle {}, 1.95, room)
+  middle = open.camera.project((open.centers[slot] + open.centers[other]) / 2.0)
+  is_painted(tab, middle + Point { x: 0.0, y: -9.0 }, label)
+}
+
+test "the exploded view reveals the faces that disagree, and only those" {
+  tab = open_tab("/")
+  tab.click("Die 2")
+  tab.click("Layer 2, B2")
+  wait(2s)
+  expect not has_label(tab, 7, 3)
+
+  tab.click("Explode")
+  wait(2s)
+  expect has_label(tab, 7, 3) and has_label(tab, 7, 5) and has_label(tab, 7, 6)
+  expect not has_label(tab, 2, 3) and not has_label(tab, 1, 5)
+
+  tab.click("Close up")
+  wait(2s)
+  expect not has_label(tab, 7, 3)
+}
+
+test "a quarter of the way round, the east wall is where the south wall was" {
+  tab = open_tab("/")
+  tab.click("Walk round to the right")
+  wait(2s)
+  expect is_painted(tab, face_point(tab, :corner, 7, :south), three)
+  click_block(tab, face_point(tab, :corner, 3, :south))
+  expect tab.attribute("Layer 1, B1", "aria-pressed") == "true"
+}
+
+test "a drag turns the block, and doesn't set the die in the hand" {
+  tab = open_tab("/")
+  wait(2s)
+  tab.click("Die 2")
+  from = face_point(tab, :corner, 7, :south)
+  tab.point_at(block(), from.x, from.y)
+  tab.pointer_down()
+  tab.point_at(block(), from.x - 204.0, from.y)
+  tab.pointer_up()
+  expect state_of(tab, "Layer 2, B2") == "vacant"
+    and tab.attribute("Die 2", "aria-pressed") == "true"
+  expect is_painted(tab, face_point(tab, :corner, 7, :south), three)
+}
+
+test "a touch that's interrupted doesn't spoil the next tap" {
+  tab = open_tab("/")
+  point = face_point(tab, :corner, 2, :south)
+  tab.finger_down(block(), point.x, point.y)
+  tab.cancel_touch()
+  expect tab.attribute("Layer 1, A2", "aria-pressed") == "false"
+  tab.finger_down(block(), point.x, point.y)
+  tab.finger_up()
+  expect tab.attribute("Layer 1, A2", "aria-pressed") == "true"
+}
