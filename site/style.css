@@ -9,17 +9,34 @@
   --ink: #f1ece0;
   --faint: #9dbab5;
   --gold: #f0c868;
+  --good: #4fd6a0;
+  --bad: #ff7580;
   --ivory: #f8f2e1;
   --stone: #a9bac8;
   --font-heading: "Iowan Old Style", "Palatino Linotype", Palatino, Georgia, serif;
   --tray-height: 132px;
   --tray-die: 72px;
   --plan-cell: 24px;
+  --pad-button: 42px;
+  --pad-die: clamp(96px, 100dvh - 520px, 168px);
+  --pad-gap: 6px;
+  --net-cell: 76px;
+  --net-face: clamp(40px, 7.5dvh, 62px);
+  --net-gap: 18px;
+  --net-text: 12px;
 }
 
 body { margin: 0 }
 
 .page {
+  --background: var(--felt);
+  --card: var(--panel);
+  --popover: #143a3b;
+  --secondary: #1f4b4b;
+  --muted: #173f40;
+  --accent: #275958;
+  --border: var(--line);
+  --muted-foreground: #b4ccc8;
   display: grid;
   grid-template: auto minmax(0, 1fr) / minmax(0, 1fr);
   height: 100dvh;
@@ -42,9 +59,9 @@ h1 { margin: 0 10px 0 0; color: var(--gold); font-size: 22px; white-space: nowra
 main {
   display: grid;
   grid-template:
-    "scene" minmax(0, 1fr)
-    "shelf" auto
-    / minmax(0, 1fr);
+    "scene hand" minmax(0, 1fr)
+    "shelf hand" auto
+    / minmax(0, 1fr) auto;
 }
 
 .scene {
@@ -58,3 +75,13 @@ main {
 .view-buttons { position: absolute; top: 12px; right: 16px; display: flex; gap: 4px }
 .opener { min-width: 7.5em }
 .shelf { grid-area: shelf; border-top: 1px solid var(--line); background: var(--panel) }
+
+aside {
+  grid-area: hand;
+  display: grid;
+  place-items: center;
+  align-content: space-evenly;
+  padding: 4px 14px;
+  border-left: 1px solid var(--line);
+  background: var(--panel);
+}

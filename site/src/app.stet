@@ -1,4 +1,6 @@
 import widgets/tooltips
+import ./views/hand { Hand }
+import ./views/net { Net }
 import ./views/plan { Plan }
 import ./views/stage { Stage }
 import ./views/tray { Tray }
@@ -14,6 +16,7 @@ view Page() {
         <div class="view-buttons"><ViewButtons/></div>
       </div>
       <div class="shelf"><Tray/></div>
+      <aside aria-label="The chosen die and slot"><Hand/><Net/></aside>
     </main>
     <tooltips.Tooltips/>
   </div>

@@ -36,3 +36,13 @@ pub fn is_painted(tab: BrowserTab, point: Point, color: (Int, Int, Int)) -> Bool
   TestColor { r, g, b, .. } = tab.color_at(block(), point.x, point.y)
   (r - color.0).abs() + (g - color.1).abs() + (b - color.2).abs() < 24
 }
+
+// The pips in the net, in the order top, bottom, north, south, east, west.
+pub fn net(tab: BrowserTab) -> List<Int> {
+  Side.all.map(side => tab.count(css(".face-{side.name} circle")))
+}
+
+// The tags in the net, in the same order.
+pub fn needs(tab: BrowserTab) -> List<Text> {
+  Side.all.map(side => tab.texts(css(".face-{side.name} .need")).join(""))
+}

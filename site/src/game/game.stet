@@ -1,6 +1,7 @@
 // The game that's on the page. The views read it here, and change it through these functions.
 import ../puzzles/dealer
 import ../rules/judge
+import ../rules/side { Side }
 import ./play { Play }
 
 pub var play = Play(dealer.deal(:corner, 1))
@@ -18,3 +19,7 @@ pub fn choose_die(die: Int) { @play.choose_die(die) }
 pub fn choose_slot(slot: Int) { @play.choose_slot(slot) }
 
 pub fn let_go() { @play.let_go() }
+
+pub fn roll(axis: Side) { @play.roll(axis) }
+
+pub fn take_out() { @play.take_out() }

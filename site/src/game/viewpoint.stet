@@ -2,6 +2,7 @@
 import math { pi }
 import ../space/camera { Angle }
 import ../space/motion { Motion }
+import ../space/roll { Roll, front_at }
 import ./game
 
 pub var angle = Angle {}
@@ -9,6 +10,8 @@ pub var is_open = false
 
 // What's drawn now, which may still be on its way to the goal.
 pub var shown = Motion.arriving(game.board, Angle {})
+
+pub live front = front_at(@angle)
 
 live goal = Motion.at_rest(game.board, @angle, @is_open)
 
@@ -35,3 +38,6 @@ pub fn drag_by(across: F64, down: F64) {
 }
 
 pub fn walk_round(quarter_turns: Int) { @angle = @angle.turned(F64(quarter_turns) * pi / 2.0, 0.0) }
+
+// Rolls the chosen die the way that it looks from here.
+pub fn roll_die(way: Roll) { game.roll(way.axis(@front)) }

@@ -1,5 +1,7 @@
 // What the page calls things.
 import ../rules/board { Board }
+import ../rules/die { most_pips }
+import ../rules/fit { Need }
 import ../rules/shape { Shape }
 import ../rules/side { Side }
 
@@ -14,3 +16,15 @@ pub fn slot_name(shape: Shape, slot: Int) -> Text {
 pub fn faces_of(board: Board, die: Int) -> Text {
   Side.all.map(side => "{side.name} {board.die_shows(die, side)}").join(", ")
 }
+
+// The numbers that a face could have, as in "4", "0–5" or "none".
+pub fn allowed_pips(need: Need) -> Text {
+  allowed = List.filled_by(most_pips + 1, pips => pips).filter(pips => need.allows(pips))
+  (some(least), some(most)) = (allowed.first(), allowed.last()) else return "none"
+  if least == most { "{least}" } else { "{least}–{most}" }
+}
+
+expect allowed_pips(:exactly(4)) == "4"
+expect allowed_pips(:between(least: -4, most: 5)) == "0–5"
+expect allowed_pips(:between(least: 9, most: 18)) == "9"
+expect allowed_pips(:between(least: -10, most: -1)) == "none"

@@ -1,9 +1,11 @@
 // The dice that are still to be placed.
 import ../game/game
+import ../game/viewpoint
 import ../game/words
 import ../paint/die_picture { DiePicture }
 import ../paint/pips
 import ../space/camera { Angle }
+import ../space/roll { angle_facing }
 import ../space/rotation { Rotation }
 import ./die_canvas { DieCanvas }
 
@@ -27,7 +29,12 @@ view TrayDie(die: Int) {
     aria-pressed={game.play.focus == :hand(die)}
     on.click={game.choose_die(die)}
   >
-    <DieCanvas picture={@picture} angle={Angle {}} width={72.0} aria-hidden="true"/>
+    <DieCanvas
+      picture={@picture}
+      angle={angle_facing(viewpoint.front, Angle {})}
+      width={72.0}
+      aria-hidden="true"
+    />
     <span class="numbers">
       for at, count in @picture.die.faces key at {
         <span style.color={pips.color(count)}>{count}</span>
