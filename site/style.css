@@ -24,6 +24,7 @@
   --net-face: clamp(40px, 7.5dvh, 62px);
   --net-gap: 18px;
   --net-text: 12px;
+  --note-text: 14px;
 }
 
 body { margin: 0 }
@@ -59,6 +60,7 @@ h1 { margin: 0 10px 0 0; color: var(--gold); font-size: 22px; white-space: nowra
 main {
   display: grid;
   grid-template:
+    "totals hand" auto
     "scene hand" minmax(0, 1fr)
     "shelf hand" auto
     / minmax(0, 1fr) auto;
@@ -70,7 +72,9 @@ main {
   background: radial-gradient(closest-side, #16403f, transparent);
 }
 
-.stage { position: absolute; inset: 0 }
+.totals { grid-area: totals; padding: 10px 16px 0 }
+.stage { position: absolute; inset: 0 0 34px }
+.advice { position: absolute; inset: auto 8px 8px; pointer-events: none }
 .map { position: absolute; top: 12px; left: 16px }
 .view-buttons { position: absolute; top: 12px; right: 16px; display: flex; gap: 4px }
 .opener { min-width: 7.5em }

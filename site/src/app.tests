@@ -1,4 +1,4 @@
-import test_tabs { open_tab }
+import test_tabs { css, open_tab }
 import ./driver { block, click_block, face_point, state_of, tray }
 import ./space/vector { Point }
 

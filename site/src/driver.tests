@@ -46,3 +46,9 @@ pub fn net(tab: BrowserTab) -> List<Int> {
 pub fn needs(tab: BrowserTab) -> List<Text> {
   Side.all.map(side => tab.texts(css(".face-{side.name} .need")).join(""))
 }
+
+pub fn status(tab: BrowserTab) -> List<Text> { tab.texts(css(".notes p")) }
+
+pub fn click_all(tab: BrowserTab, labels: [Str]) {
+  for label in labels { tab.click(label) }
+}

@@ -1,5 +1,6 @@
 // The game that's on the page. The views read it here, and change it through these functions.
 import ../puzzles/dealer
+import ../rules/fit
 import ../rules/judge
 import ../rules/side { Side }
 import ./play { Play }
@@ -11,6 +12,8 @@ pub var pointed_slot: Int? = none
 
 pub live board = @play.board
 pub live seams = judge.seams(@board)
+pub live walls = judge.walls(@board)
+pub live hopeless_slots = fit.hopeless_slots(@board)
 
 pub fn point_at(slot: Int?) { @pointed_slot = slot }
 

@@ -1,12 +1,16 @@
 // How the player is looking at the block, and the animation that follows the game.
 import math { pi }
+import ../rules/side { Side }
 import ../space/camera { Angle }
 import ../space/motion { Motion }
-import ../space/roll { Roll, front_at }
+import ../space/roll { Roll, angle_facing, front_at }
 import ./game
 
 pub var angle = Angle {}
 pub var is_open = false
+
+// The wall whose faces are picked out.
+pub var lit_wall: Side? = none
 
 // What's drawn now, which may still be on its way to the goal.
 pub var shown = Motion.arriving(game.board, Angle {})
@@ -30,6 +34,10 @@ task animate {
 }
 
 pub fn toggle_open() { @is_open = not @is_open }
+
+pub fn light(wall: Side?) { @lit_wall = wall }
+
+pub fn face(wall: Side) { @angle = angle_facing(wall, @angle) }
 
 // The block follows a drag at once, from wherever it had got to.
 pub fn drag_by(across: F64, down: F64) {

@@ -7,7 +7,7 @@ import ./die_picture { paint_die }
 import ./pen { Pen }
 import ./scene { Scene }
 import ./seam_picture
-import ./slot_picture { paint_empty_slot }
+import ./slot_picture
 import ./table_picture
 
 type Part = slot(Int) | thread(Seam) | compass_point(Side)
@@ -51,9 +51,12 @@ fn parts_of(scene: Scene) -> List<(Part, Vector)> {
 }
 
 fn paint_slot(pen: Pen, scene: Scene, slot: Int) {
-  if scene.die_in(slot) is some(picture) {
-    paint_die(pen, scene.layout.camera, picture)
+  (camera, center) = (scene.layout.camera, scene.layout.centers[slot])
+  if scene.die_in(slot) is some(picture) { return paint_die(pen, camera, picture) }
+  slot_picture.paint_frame(pen, camera, center, scene.look(slot), scene.lit_side(slot))
+  if scene.hopeless_slots.has(slot) {
+    slot_picture.paint_warning(pen, camera, center)
   } else {
-    paint_empty_slot(pen, scene.layout.camera, scene.layout.centers[slot], scene.look(slot))
+    slot_picture.paint_marker(pen, camera, center, scene.look(slot))
   }
 }

@@ -12,6 +12,8 @@ import ./slot_picture { SlotLook }
 pub data Scene {
   board: Board,
   seams: List<Seam>,
+  hopeless_slots: List<Int>,
+  lit_wall: Side?,
   layout: Layout,
   motion: Motion,
   focus: Focus,
@@ -58,12 +60,20 @@ fn Scene.halo(self, slot: Int) -> Literal? {
   if @pointed_slot == slot { "#ffffff" } else { none }
 }
 
+// The face of this slot that's part of the lit wall, if it has one.
+pub fn Scene.lit_side(self, slot: Int) -> Side? {
+  side = try @lit_wall
+  if @board.puzzle.shape.is_exposed(slot, side) { side } else { none }
+}
+
 fn Scene.tint(self, slot: Int, side: Side) -> Literal? {
+  if @lit_side(slot) == side { return "rgb(60 190 255 / 0.4)" }
   disagrees = @seams.any(seam => not seam.agrees() and seam.joins(slot, side))
   if disagrees and @is_open() { "rgb(255 60 70 / 0.42)" } else { none }
 }
 
 pub fn Scene.look(self, slot: Int) -> SlotLook {
   if @focus == :slot(slot) { return :chosen }
-  if @pointed_slot == slot { :pointed } else { :plain }
+  if @pointed_slot == slot { return :pointed }
+  if @hopeless_slots.has(slot) { :hopeless } else { :plain }
 }

@@ -38,12 +38,18 @@ view SlotButton(shape: Shape, slot: Int) {
     on.pointerleave={game.point_at(none)}
     on.focus={game.point_at(slot)}
     on.blur={game.point_at(none)}
-  ></button>
+  >
+    if @state == :hopeless { "!" } else if @state == :disagreeing { "≠" }
+  </button>
 }
 
-type SlotState = vacant | given | filled
+type SlotState = vacant | hopeless | given | filled | disagreeing
 
 fn state_of(slot: Int) -> SlotState {
+  if game.hopeless_slots.has(slot) { return :hopeless }
   if game.board.occupants[slot] is none { return :vacant }
-  if game.board.is_fixed[slot] { :given } else { :filled }
+  if game.board.is_fixed[slot] { return :given }
+  disagrees =
+    game.seams.any(seam => not seam.agrees() and (seam.slot == slot or seam.other == slot))
+  if disagrees { :disagreeing } else { :filled }
 }

@@ -19,6 +19,8 @@ live block_layout =
 live block_scene = Scene {
   board: game.board,
   seams: game.seams,
+  hopeless_slots: game.hopeless_slots,
+  lit_wall: viewpoint.lit_wall,
   layout: @block_layout,
   motion: viewpoint.shown,
   focus: game.play.focus,

@@ -1,0 +1,65 @@
+// The line under the block, which says what's wrong, or else what to do next.
+import ../rules/judge { Wall }
+import ../rules/shape { Shape }
+import ./play { Play }
+import ./words
+
+pub type Tone = guide | mistake | hopeless | solved
+
+pub data Note { tone: Tone, text: Text }
+
+// `hopeless` has the slots that no remaining die suits.
+pub fn notes(play: Play, hopeless: [Int], is_open: Bool) -> List<Note> {
+  if judge.is_solved(play.board) {
+    return [Note { tone: :solved, text: "Every face agrees, and every wall shows its total." }]
+  }
+
+  var found = List<Note>()
+  if mistake(play, is_open) is some(text) { found.push(Note { tone: :mistake, text }) }
+  if not hopeless.is_empty() {
+    found.push(Note { tone: :hopeless, text: warning(play.board.puzzle.shape, hopeless) })
+  }
+
+  if found.is_empty() { found.push(Note { tone: :guide, text: next_step(play) }) }
+  found
+}
+
+fn mistake(play: Play, is_open: Bool) -> Text? {
+  count = judge.disagreements(play.board).size
+  if count == 0 {
+    return judge.walls(play.board).filter_map(wall_trouble).first()
+  }
+
+  trouble = count.with_noun("pair of faces disagrees", "pairs of faces disagree")
+  if play.can_take_out() { return "{trouble}. Roll the die, or try another." }
+  if is_open { "{trouble}." } else { "{trouble}. Explode the block to see where." }
+}
+
+fn wall_trouble(wall: Wall) -> Text? {
+  match wall.standing() {
+    :over => "The {wall.side.name} wall is {wall.total - wall.target} over its total."
+    :short => "The {wall.side.name} wall can't reach {wall.target}."
+    :unfinished | :met => none
+  }
+}
+
+fn warning(shape: Shape, hopeless: [Int]) -> Text {
+  slots = if hopeless is [only] {
+    "{words.slot_name(shape, only)} is"
+  } else {
+    "{hopeless.size} slots are"
+  }
+
+  "{slots} hopeless: no remaining die fits, however it's rolled."
+}
+
+fn next_step(play: Play) -> Str {
+  match play.focus {
+    :nothing => "Choose a die from the tray, or an empty slot to see what it needs."
+    :hand(_) => "Now choose a slot for it. You can roll it before or after."
+    :slot(slot) if play.board.is_fixed[slot] => "The gray dice were given, and can't be moved."
+    :slot(slot) if play.board.occupants[slot] is none =>
+      "Choose a die from the tray to set it here."
+    :slot(_) => "That fits so far. Choose the next die."
+  }
+}

@@ -1,0 +1,28 @@
+import ../rules/fit
+import ./play { new_play }
+
+fn texts(play: Play, is_open: Bool = false) -> List<Text> {
+  notes(play, fit.hopeless_slots(play.board), is_open).map(note => note.text)
+}
+
+test "a disagreement doesn't crowd out the warning about a hopeless slot" {
+  var play = new_play()
+  play.place(1, 2)
+  play.let_go()
+  expect texts(play) == [
+    "1 pair of faces disagrees. Explode the block to see where.",
+    "Layer 1, B1 is hopeless: no remaining die fits, however it's rolled.",
+  ]
+  expect texts(play, is_open: true)[0] == "1 pair of faces disagrees."
+}
+
+test "when the faces agree, a wall that's wrong is named" {
+  var play = new_play()
+  play.place(2, 2)
+  play.roll(:top)
+  play.place(1, 1)
+  expect texts(play) == ["The north wall can't reach 9."]
+}
+
+expect wall_trouble(Wall { side: :east, target: 6, total: 8, gaps: 1 })
+  == "The east wall is 2 over its total."

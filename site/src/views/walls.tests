@@ -1,0 +1,46 @@
+import test_tabs { css, open_tab, wait }
+import ../driver { block, click_all, face_point, is_painted, status }
+
+with test_tabs
+
+test "the walls count the exposed pips as a die goes in and is rolled" {
+  tab = open_tab("/")
+  expect tab.texts(css(".walls button")) == [
+    "Top 7 / 15 1 face left",
+    "Bottom 16 / 16 ✓ done",
+    "North 12 / 12 ✓ done",
+    "South 14 / 14 1 face left",
+    "East 12 / 13 1 face left",
+    "West 10 / 10 ✓ done",
+  ]
+
+  // The die shows 1 on top, 8 to the south and none to the east. Its other faces are hidden.
+  click_all(tab, ["Die 2", "Layer 2, B2"])
+  expect tab.texts(css(".walls .sum"))
+    == ["8 / 15", "16 / 16", "12 / 12", "22 / 14", "12 / 13", "10 / 10"]
+  expect tab.texts(css(".walls .remark"))
+    == ["7 short", "✓ done", "✓ done", "8 over", "1 short", "✓ done"]
+  expect status(tab) == ["3 pairs of faces disagree. Roll the die, or try another."]
+
+  click_all(tab, ["Roll up", "Roll left"])
+  expect tab.texts(css(".walls .remark")).all(remark => remark == "✓ done")
+  expect status(tab) == ["Every face agrees, and every wall shows its total."]
+}
+
+test "pointing at a wall's total lights its faces, and a click turns to it" {
+  tab = open_tab("/")
+  wait(2s)
+
+  // Neither of these faces has a pip in the middle.
+  (south, east) = (face_point(tab, :corner, 3, :south), face_point(tab, :corner, 1, :east))
+  before = [south, east].map(point => tab.color_at(block(), point.x, point.y))
+  tab.hover(css(".wall-south"))
+  after = [south, east].map(point => tab.color_at(block(), point.x, point.y))
+  expect after[0].r < before[0].r - 30 and after[1] == before[1]
+
+  // From behind, the 3 on the north of the second slot is at the bottom left.
+  tab.click(css(".wall-north"))
+  wait(2s)
+  expect tab.texts(css(".net .name"))[2] == "North"
+  expect is_painted(tab, face_point(tab, :corner, 2, :south), (29, 91, 216))
+}
