@@ -57,6 +57,8 @@ body { margin: 0 }
 
 h1 { margin: 0 10px 0 0; color: var(--gold); font-size: 22px; white-space: nowrap }
 
+.tools { display: flex; gap: 2px; margin-left: auto }
+
 main {
   display: grid;
   grid-template:

@@ -4,13 +4,17 @@ import ./views/net { Net }
 import ./views/plan { Plan }
 import ./views/stage { Stage }
 import ./views/status { Status }
+import ./views/toolbar { Toolbar }
 import ./views/tray { Tray }
 import ./views/view_buttons { ViewButtons }
 import ./views/walls { Walls }
 
 view Page() {
   <div class="page dark">
-    <header><h1>"The Block of Dice"</h1></header>
+    <header>
+      <h1>"The Block of Dice"</h1>
+      <Toolbar/>
+    </header>
     <main>
       <div class="totals"><Walls/></div>
       <div class="scene">

@@ -1,10 +1,11 @@
 // The line under the block, which says what's wrong, or else what to do next.
 import ../rules/judge { Wall }
 import ../rules/shape { Shape }
+import ./hint { Hint }
 import ./play { Play }
 import ./words
 
-pub type Tone = guide | mistake | hopeless | solved
+pub type Tone = guide | hint | mistake | hopeless | solved
 
 pub data Note { tone: Tone, text: Text }
 
@@ -15,13 +16,26 @@ pub fn notes(play: Play, hopeless: [Int], is_open: Bool) -> List<Note> {
   }
 
   var found = List<Note>()
-  if mistake(play, is_open) is some(text) { found.push(Note { tone: :mistake, text }) }
+  if play.hint is some(given) {
+    found.push(Note { tone: :hint, text: explanation(given) })
+  } else if mistake(play, is_open) is some(text) {
+    found.push(Note { tone: :mistake, text })
+  }
+
   if not hopeless.is_empty() {
     found.push(Note { tone: :hopeless, text: warning(play.board.puzzle.shape, hopeless) })
   }
 
   if found.is_empty() { found.push(Note { tone: :guide, text: next_step(play) }) }
   found
+}
+
+fn explanation(given: Hint) -> Str {
+  match given {
+    :take_out(_, _) => "That die belongs in another slot, so it's back in your hand."
+    :turn(_, _, _) => "That was the right die for the slot, and now it's the right way round."
+    :set(_, _, _) => "That die goes there, just as it lies."
+  }
 }
 
 fn mistake(play: Play, is_open: Bool) -> Text? {

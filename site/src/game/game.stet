@@ -12,6 +12,7 @@ pub var pointed_slot: Int? = none
 
 pub live board = @play.board
 pub live seams = judge.seams(@board)
+pub live is_solved = judge.is_solved(@board)
 pub live walls = judge.walls(@board)
 pub live hopeless_slots = fit.hopeless_slots(@board)
 
@@ -26,3 +27,11 @@ pub fn let_go() { @play.let_go() }
 pub fn roll(axis: Side) { @play.roll(axis) }
 
 pub fn take_out() { @play.take_out() }
+
+pub fn undo() { @play.undo() }
+
+pub fn redo() { @play.redo() }
+
+pub fn start_over() { @play.start_over() }
+
+pub fn take_hint() { @play.take_hint() }

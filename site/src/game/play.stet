@@ -1,8 +1,10 @@
 // One puzzle as it's being played: the board, and what the player has chosen on it.
+import extra/undo { History }
 import ../puzzles/dealer { Deal }
 import ../rules/board { Board }
 import ../rules/judge
 import ../rules/side { Side }
+import ./hint { Hint }
 
 // A die in the hand is still in the tray, as far as the board knows.
 pub type Focus = nothing | hand(Int) | slot(Int)
@@ -11,6 +13,9 @@ pub type Play {
   pub readonly deal: Deal,
   pub readonly board: Board,
   pub readonly focus: Focus = :nothing,
+  pub readonly hints_used: Size = 0,
+  pub readonly hint: Hint? = none,  // What a hint has just done, until the player goes on.
+  pub readonly history: History<(Board, Focus)> = History.new(),
 }
 
 pub fn Play.new(take deal: Deal) -> Play { Play { board: deal.start, deal } }
@@ -36,8 +41,8 @@ pub fn Play.can_take_out(self) -> Bool { @can_roll() and @focus is :slot(_) }
 pub fn Play.choose_die(edit self, die: Int) {
   match @focus {
     :slot(slot) if @board.occupants[slot] is none => @place(die, slot)
-    :hand(held) if held == die => @focus = :nothing
-    else => @focus = :hand(die)
+    :hand(held) if held == die => @choose(:nothing)
+    else => @choose(:hand(die))
   }
 }
 
@@ -45,12 +50,12 @@ pub fn Play.choose_die(edit self, die: Int) {
 pub fn Play.choose_slot(edit self, slot: Int) {
   match @focus {
     :hand(die) if @board.can_change(slot) => @place(die, slot)
-    :slot(chosen) if chosen == slot => @focus = :nothing
-    else => @focus = :slot(slot)
+    :slot(chosen) if chosen == slot => @choose(:nothing)
+    else => @choose(:slot(slot))
   }
 }
 
-pub fn Play.let_go(edit self) { @focus = :nothing }
+pub fn Play.let_go(edit self) { @choose(:nothing) }
 
 pub fn Play.place(edit self, die: Int, slot: Int) {
   var next = copy @board
@@ -74,8 +79,41 @@ pub fn Play.take_out(edit self) {
   @move_to(next, :hand(die))
 }
 
-// The last move lets go of its die, so that one key too many can't spoil the finished block.
+// Clears the player's dice away. The hints that were used still count.
+pub fn Play.start_over(edit self) { @move_to(copy @deal.start, :nothing) }
+
+pub fn Play.take_hint(edit self) {
+  given = hint.for_board(@board, @deal.answer) else return
+  var next = copy @board
+  given.apply(edit next)
+  @move_to(next, if given is :take_out(die, _) { :hand(die) } else { :slot(given.slot()) })
+  @hints_used += 1
+  @hint = given
+}
+
+pub fn Play.undo(edit self) {
+  var state = (copy @board, copy @focus)
+  if @history.undo(edit state) { @show(state.0, state.1) }
+}
+
+pub fn Play.redo(edit self) {
+  var state = (copy @board, copy @focus)
+  if @history.redo(edit state) { @show(state.0, state.1) }
+}
+
 fn Play.move_to(edit self, take next: Board, take focus: Focus) {
-  @focus = if judge.is_solved(next) { :nothing } else { focus }
-  @board = next
+  if next != @board { @history.record((@board, @focus)) }
+
+  // The last move lets go of its die, so that one key too many can't spoil the finished block.
+  @show(next, if judge.is_solved(next) { :nothing } else { focus })
+}
+
+fn Play.show(edit self, take board: Board, take focus: Focus) {
+  @board = board
+  @choose(focus)
+}
+
+fn Play.choose(edit self, take focus: Focus) {
+  @focus = focus
+  @hint = none
 }

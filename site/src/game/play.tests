@@ -59,3 +59,69 @@ test "a roll after the winning move does nothing" {
   play.roll(:top)
   expect judge.is_solved(play.board)
 }
+
+test "undo and redo step through the moves, with the die that was chosen for each" {
+  var play = new_play()
+  play.choose_die(2)
+  play.choose_slot(1)
+  play.roll(:top)
+  rolled = play.board
+  play.undo()
+  expect play.board.poses[2] == upright and play.focus == :slot(1)
+  play.undo()
+  expect play.board == play.deal.start and play.focus == :hand(2) and not play.history.can_undo()
+  for _ in 0..2 { play.redo() }
+  expect play.board == rolled
+}
+
+test "starting over can be undone, and doesn't forgive a hint" {
+  var play = new_play()
+  play.take_hint()
+  hinted = play.board
+  play.start_over()
+  expect play.board == play.deal.start and play.hints_used == 1 and play.hint is none
+  play.undo()
+  expect play.board == hinted
+}
+
+type Index = Int where 0 <= it < 6
+
+type Step =
+  | die(Index)
+  | slot(Index)
+  | drop(Index, Index)
+  | roll(Side)
+  | take_out
+  | undo
+  | redo
+  | hint
+  | start_over
+
+fn Play.take_step(edit self, step: Step) {
+  match step {
+    :die(die) => if @board.tray().has(die) { @choose_die(die) }
+    :slot(slot) => @choose_slot(slot)
+    :drop(die, slot) => @place(die, slot)
+    :roll(axis) => @roll(axis)
+    :take_out => @take_out()
+    :undo => @undo()
+    :redo => @redo()
+    :hint => @take_hint()
+    :start_over => @start_over()
+  }
+}
+
+const stairs = dealer.deal(:stairs, 1)
+
+test "whatever the player has done, two hints for each loose die finish the block" (
+  steps: List<Step>,
+) {
+  var play = Play(stairs)
+  for step in steps {
+    play.take_step(step)
+    if play.focus is :hand(die) { expect play.board.tray().has(die) }
+  }
+
+  for _ in 0..2 * stairs.start.tray().size { play.take_hint() }
+  expect judge.is_solved(play.board)
+}

@@ -9,6 +9,7 @@ pub view Status() {
       <p class="note-{note.tone.name}">
         match note.tone {
           :guide => {}
+          :hint => <Icon name={icons.lightbulb}/>
           :mistake => <Icon name={icons.circle_x}/>
           :hopeless => <Icon name={icons.triangle_alert}/>
           :solved => <Icon name={icons.circle_check}/>

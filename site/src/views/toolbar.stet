@@ -1,0 +1,27 @@
+import icons { Icon }
+import ../game/game
+
+pub view Toolbar() {
+  <div class="tools">
+    <Tool label="Undo" disabled={not game.play.history.can_undo()} on.click={game.undo()}>
+      <Icon name={icons.undo_2}/>
+    </Tool>
+    <Tool label="Redo" disabled={not game.play.history.can_redo()} on.click={game.redo()}>
+      <Icon name={icons.redo_2}/>
+    </Tool>
+    <Tool
+      label="Start over"
+      disabled={game.board == game.play.deal.start}
+      on.click={game.start_over()}
+    >
+      <Icon name={icons.eraser}/>
+    </Tool>
+    <Tool label="Hint" disabled={game.is_solved} on.click={game.take_hint()}>
+      <Icon name={icons.lightbulb}/>
+    </Tool>
+  </div>
+}
+
+view Tool(label: Str, children: view(), ...button) {
+  <button class="icon ghost" aria-label={label} data-tip={label} ...>children()</button>
+}

@@ -1,0 +1,24 @@
+import test_tabs { open_tab }
+import ../driver { click_all, net, state_of, status, tray }
+
+with test_tabs
+
+test "Undo takes back a roll and then the placing, and Redo brings them back" {
+  tab = open_tab("/")
+  expect ["Undo", "Redo", "Start over"].all(tool => tab.is_disabled(tool))
+  click_all(tab, ["Die 2", "Layer 2, B2", "Roll up", "Undo"])
+  expect net(tab) == [1, 4, 1, 8, 0, 7] and tray(tab).is_empty()
+  tab.click("Undo")
+  expect tray(tab).size == 1 and tab.is_disabled("Undo")
+  click_all(tab, ["Redo", "Redo"])
+  expect net(tab) == [8, 1, 1, 4, 0, 7] and tab.is_disabled("Redo")
+  tab.click("Start over")
+  expect state_of(tab, "Layer 2, B2") == "vacant"
+}
+
+test "a hint turns a die that's the wrong way round" {
+  tab = open_tab("/")
+  click_all(tab, ["Die 2", "Layer 2, B2", "Hint"])
+  expect status(tab) == ["Every face agrees, and every wall shows its total."]
+  expect tab.is_disabled("Hint")
+}
