@@ -1,18 +1,29 @@
+import icons { Icon }
+import widgets/dialog
 import widgets/tooltips
+import ./game/game
 import ./views/hand { Hand }
+import ./views/level_picker { LevelPicker }
 import ./views/net { Net }
 import ./views/plan { Plan }
 import ./views/stage { Stage }
 import ./views/status { Status }
 import ./views/toolbar { Toolbar }
 import ./views/tray { Tray }
+import ./views/victory { Victory }
 import ./views/view_buttons { ViewButtons }
 import ./views/walls { Walls }
 
 view Page() {
+  var is_choosing_level = false
+
   <div class="page dark">
     <header>
       <h1>"The Block of Dice"</h1>
+      <button class="level" data-tip="Choose a block" on.click={@is_choosing_level = true}>
+        "{game.level.number()}. {game.level.title}"
+        <Icon name={icons.chevron_down}/>
+      </button>
       <Toolbar/>
     </header>
     <main>
@@ -23,9 +34,17 @@ view Page() {
         <div class="view-buttons"><ViewButtons/></div>
         <div class="advice"><Status/></div>
       </div>
-      <div class="shelf"><Tray/></div>
+      <div class="shelf">
+        if game.is_solved {
+          <Victory on.choose_level={@is_choosing_level = true}/>
+        } else {
+          <Tray/>
+        }
+      </div>
       <aside aria-label="The chosen die and slot"><Hand/><Net/></aside>
     </main>
+    if @is_choosing_level { <LevelPicker on.close={@is_choosing_level = false}/> }
+    <dialog.ConfirmDialog/>
     <tooltips.Tooltips/>
   </div>
 }

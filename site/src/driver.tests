@@ -52,3 +52,12 @@ pub fn status(tab: BrowserTab) -> List<Text> { tab.texts(css(".notes p")) }
 pub fn click_all(tab: BrowserTab, labels: [Str]) {
   for label in labels { tab.click(label) }
 }
+
+pub fn go_to(tab: BrowserTab, level: Level) {
+  tab.click(css("button.level"))
+  tab.click(level.title)
+}
+
+pub fn solve_corner(tab: BrowserTab) {
+  click_all(tab, ["Die 2", "Layer 2, B2", "Roll up", "Roll left"])
+}

@@ -1,15 +1,22 @@
 // The game that's on the page. The views read it here, and change it through these functions.
-import ../puzzles/dealer
+import storage
+import ../puzzles/levels { Level }
 import ../rules/fit
 import ../rules/judge
 import ../rules/side { Side }
 import ./play { Play }
+import ./progress { Progress, SavedGame, medal_for }
 
-pub var play = Play(dealer.deal(:corner, 1))
+live saved = storage.slot("block-of-dice", Progress {}, on.outside_change: follow_other_tab())
+
+pub var level = @saved.value.level
+pub var deal_number = @saved.value.record(@level).game.deal
+pub var play = @saved.value.record(@level).game.resume(@level)
 
 // The slot that the pointer or the keyboard's focus is on.
 pub var pointed_slot: Int? = none
 
+pub live progress = @saved.value
 pub live board = @play.board
 pub live seams = judge.seams(@board)
 pub live is_solved = judge.is_solved(@board)
@@ -18,20 +25,55 @@ pub live hopeless_slots = fit.hopeless_slots(@board)
 
 pub fn point_at(slot: Int?) { @pointed_slot = slot }
 
-pub fn choose_die(die: Int) { @play.choose_die(die) }
+pub fn choose_die(die: Int) { change(it => it.choose_die(die)) }
 
-pub fn choose_slot(slot: Int) { @play.choose_slot(slot) }
+pub fn choose_slot(slot: Int) { change(it => it.choose_slot(slot)) }
 
-pub fn let_go() { @play.let_go() }
+pub fn let_go() { change(it => it.let_go()) }
 
-pub fn roll(axis: Side) { @play.roll(axis) }
+pub fn roll(axis: Side) { change(it => it.roll(axis)) }
 
-pub fn take_out() { @play.take_out() }
+pub fn take_out() { change(it => it.take_out()) }
 
-pub fn undo() { @play.undo() }
+pub fn undo() { change(it => it.undo()) }
 
-pub fn redo() { @play.redo() }
+pub fn redo() { change(it => it.redo()) }
 
-pub fn start_over() { @play.start_over() }
+pub fn start_over() { change(it => it.start_over()) }
 
-pub fn take_hint() { @play.take_hint() }
+pub fn take_hint() { change(it => it.take_hint()) }
+
+// Goes to a level, as the player last left it.
+pub fn open(next: Level) {
+  @level = next
+  resume(@saved.value.record(next).game)
+  save()
+}
+
+pub fn deal_again() {
+  resume(SavedGame { deal: @deal_number +% 1 })
+  save()
+}
+
+fn change(make_change: pure fn(edit Play)) {
+  before = copy @board
+  make_change(edit @play)
+  if @board != before { save() }
+}
+
+fn resume(game: SavedGame) {
+  @deal_number = game.deal
+  @play = game.resume(@level)
+  @pointed_slot = none
+}
+
+fn save() {
+  (current, game, medal) = (@level, SavedGame.of(@play, @deal_number), medal_for(@play))
+  @saved.change(it => it.keep(current, game, medal))
+}
+
+// If another tab has played this level, its moves come here, or the next save would erase them.
+fn follow_other_tab() {
+  record = @saved.value.levels.get(@level) else return
+  if record.game != SavedGame.of(@play, @deal_number) { resume(record.game) }
+}

@@ -20,6 +20,10 @@ pub type Play {
 
 pub fn Play.new(take deal: Deal) -> Play { Play { board: deal.start, deal } }
 
+pub fn Play.resumed(take deal: Deal, take board: Board, hints_used: Size) -> Play {
+  Play { deal, board, hints_used }
+}
+
 // The die that's in the hand or in the chosen slot.
 pub fn Play.chosen_die(self) -> Int? {
   match @focus {

@@ -1,5 +1,6 @@
 // How the player is looking at the block, and the animation that follows the game.
 import math { pi }
+import ../puzzles/levels { Level }
 import ../rules/side { Side }
 import ../space/camera { Angle }
 import ../space/motion { Motion }
@@ -31,6 +32,23 @@ task animate {
     @shown.advance(@goal, min(now - last_frame, 100.0) / 1000.0)
     last_frame = now
   }
+}
+
+pub fn go_to(level: Level) {
+  game.open(level)
+  arrive()
+}
+
+pub fn deal_again() {
+  game.deal_again()
+  arrive()
+}
+
+// A new puzzle has other dice, so the animation starts afresh.
+fn arrive() {
+  @angle = Angle {}
+  @is_open = false
+  @shown = Motion.arriving(game.board, @angle)
 }
 
 pub fn toggle_open() { @is_open = not @is_open }

@@ -6,19 +6,21 @@ with test_tabs
 // The first level's loose die starts with 1 on top, 4 below, 1 north, 8 south, 0 east and 7 west.
 
 test "each button rolls the die its own way" {
-  (button, faces) = each(
+  tab = open_tab("/")
+  expect tab.is_disabled("Roll up")
+  tab.click("Die 2")
+  for (button, faces) in [
     ("Roll up", [8, 1, 1, 4, 0, 7]),
     ("Roll down", [1, 8, 4, 1, 0, 7]),
     ("Roll left", [1, 4, 7, 0, 1, 8]),
     ("Roll right", [1, 4, 0, 7, 8, 1]),
     ("Twist left", [0, 7, 1, 8, 4, 1]),
     ("Twist right", [7, 0, 1, 8, 1, 4]),
-  )
-  tab = open_tab("/")
-  expect tab.is_disabled(button)
-  tab.click("Die 2")
-  tab.click(button)
-  expect net(tab) == faces
+  ] {
+    tab.click(button)
+    expect net(tab) == faces
+    tab.click("Undo")
+  }
 }
 
 test "after walking round, the rolls and the net follow the wall that's in front" {

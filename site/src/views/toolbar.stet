@@ -1,5 +1,7 @@
 import icons { Icon }
+import widgets/dialog
 import ../game/game
+import ../game/viewpoint
 
 pub view Toolbar() {
   <div class="tools">
@@ -16,6 +18,7 @@ pub view Toolbar() {
     >
       <Icon name={icons.eraser}/>
     </Tool>
+    <Tool label="New dice" on.click={await ask_for_new_dice()}><Icon name={icons.dices}/></Tool>
     <Tool label="Hint" disabled={game.is_solved} on.click={game.take_hint()}>
       <Icon name={icons.lightbulb}/>
     </Tool>
@@ -24,4 +27,14 @@ pub view Toolbar() {
 
 view Tool(label: Str, children: view(), ...button) {
   <button class="icon ghost" aria-label={label} data-tip={label} ...>children()</button>
+}
+
+fn ask_for_new_dice() {
+  has_work = not game.is_solved and game.board.occupants != game.play.deal.start.occupants
+  if has_work {
+    detail = "You'll get another puzzle of the same shape, and this one will be gone."
+    if not await dialog.confirm("Give up these dice?", detail, accept: "Deal new dice") { return }
+  }
+
+  viewpoint.deal_again()
 }

@@ -14,6 +14,8 @@
 
 li { flex: 0 1 84px; min-width: 60px; margin: 0 }
 
+.none-left { flex: auto; align-self: center; color: var(--faint); text-align: center }
+
 button {
   display: grid;
   justify-items: center;

@@ -12,6 +12,9 @@ import ./die_canvas { DieCanvas }
 pub view Tray() {
   <ul class="tray" aria-label="Tray" tabindex="-1">
     for die in game.board.tray() { <li><TrayDie die={die}/></li> }
+    if game.board.tray().is_empty() {
+      <li class="none-left">"Every die is in, but the block isn't right yet."</li>
+    }
   </ul>
 }
 

@@ -1,0 +1,86 @@
+import test_tabs { css, open_blank_tab, open_tab, wait }
+import ../driver { click_all, go_to, net, solve_corner, state_of, status, tray }
+
+with test_tabs
+
+test "a block that's built earns a medal, which hints make silver and nothing takes away" {
+  tab = open_tab("/")
+  solve_corner(tab)
+  expect tab.texts(css(".victory hgroup")) == ["Corner built Without a hint."]
+  click_all(tab, ["Again with new dice", "Hint", "Next: Step", "Hint", "Hint"])
+  expect tab.texts(css(".victory hgroup")) == ["Step built With 2 hints."]
+
+  tab.reload()
+  tab.click("2. Step")
+  expect tab.is_visible("2 of 12 built")
+  medals = ["Corner", "Step", "Slab"].map(level => state_of(tab, level))
+  expect medals == ["Built without a hint", "Built with hints", "Not built yet"]
+}
+
+test "each level keeps its dice through a reload and a visit to another" {
+  tab = open_tab("/")
+  go_to(tab, :monolith)
+  dice = tray(tab)
+  expect dice.size == 15
+  tab.click("Hint")
+  go_to(tab, :corner)
+  click_all(tab, ["Die 2", "Layer 2, B2", "Roll up"])
+  tab.reload()
+  tab.click("Layer 2, B2")
+  expect net(tab) == [8, 1, 1, 4, 0, 7]
+  go_to(tab, :monolith)
+  expect tray(tab).size == 14 and tray(tab).all(die => dice.has(die))
+}
+
+test "going to a smaller level while a die and a slot are in use is safe" {
+  tab = open_tab("/")
+  go_to(tab, :monolith)
+  click_all(tab, ["Layer 3, C3", "Explode"])
+  tab.click(css(".tray li:last-child button"))
+  go_to(tab, :step)
+  wait(1s)
+  expect tray(tab) == ["229413", "238206"] and tab.is_visible("Explode")
+}
+
+test "new dice replace a game that's under way only if the player agrees" {
+  tab = open_tab("/")
+  click_all(tab, ["Die 2", "Layer 2, B2", "New dice", "Cancel"])
+  expect tray(tab).is_empty()
+  click_all(tab, ["New dice", "Deal new dice"])
+  dealt = tray(tab)
+  expect dealt.size == 1 and dealt != ["141807"] and tab.is_disabled("Undo")
+  tab.reload()
+  expect tray(tab) == dealt
+}
+
+test "two tabs on one level see each other's moves, and tabs on two levels both keep theirs" {
+  (one, other) = (open_tab("/"), open_tab("/"))
+  click_all(one, ["Die 2", "Layer 2, B2"])
+  expect state_of(other, "Layer 2, B2") == "disagreeing"
+  go_to(other, :step)
+  other.click("Hint")
+  one.click("Roll up")
+  expect tray(other).size == 1
+  go_to(one, :step)
+  expect tray(one) == tray(other)
+}
+
+test "a save that can't be read gives a fresh start" {
+  tab = open_blank_tab()
+  tab.store(:local, "block-of-dice", `{"level":"castle"}`)
+  tab.visit("/")
+  expect tray(tab) == ["141807"]
+}
+
+test "a slot is called hopeless once its die is used elsewhere, and not after that's undone" {
+  tab = open_tab("/")
+  go_to(tab, :step)
+  expect state_of(tab, "Layer 2, A1") == "vacant"
+
+  // Only this die has the blank face that the slot on top needs.
+  click_all(tab, ["Die 3", "Layer 1, B1"])
+  expect state_of(tab, "Layer 2, A1") == "hopeless"
+  expect status(tab).has("Layer 2, A1 is hopeless: no remaining die fits, however it's rolled.")
+  tab.click("Take out")
+  expect state_of(tab, "Layer 2, A1") == "vacant" and status(tab).size == 1
+}
