@@ -59,6 +59,12 @@ h1 { margin: 0 10px 0 0; color: var(--gold); font-size: 22px; white-space: nowra
 
 .tools { display: flex; gap: 2px; margin-left: auto }
 
+.tool { padding-inline: 10px }
+
+@media (max-width: 1180px) {
+  .tool-name { display: none }
+}
+
 main {
   display: grid;
   grid-template:

@@ -2,6 +2,7 @@ import icons { Icon }
 import widgets/dialog
 import widgets/tooltips
 import ./game/game
+import ./game/keys
 import ./views/hand { Hand }
 import ./views/level_picker { LevelPicker }
 import ./views/net { Net }
@@ -17,7 +18,7 @@ import ./views/walls { Walls }
 view Page() {
   var is_choosing_level = false
 
-  <div class="page dark">
+  <div class="page dark" on.keydown={keys.press(event)}>
     <header>
       <h1>"The Block of Dice"</h1>
       <button class="level" data-tip="Choose a block" on.click={@is_choosing_level = true}>

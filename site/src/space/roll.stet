@@ -3,13 +3,13 @@ import math { pi }
 import ../rules/side { Side }
 import ./camera { Angle }
 
-pub table Roll | label: Str {
-  up           | "Roll up"
-  down         | "Roll down"
-  left         | "Roll left"
-  right        | "Roll right"
-  twist_left   | "Twist left"
-  twist_right  | "Twist right"
+pub table Roll | label: Str    | key_cap: Str {
+  up           | "Roll up"     | "↑"
+  down         | "Roll down"   | "↓"
+  left         | "Roll left"   | "←"
+  right        | "Roll right"  | "→"
+  twist_left   | "Twist left"  | "Q"
+  twist_right  | "Twist right" | "E"
 }
 
 // The wall that's most nearly square to the viewer.

@@ -29,6 +29,7 @@ pub view Hand() {
       class="icon"
       aria-label="Take out"
       data-tip="Take out"
+      data-tip-keys="Backspace"
       disabled={not game.play.can_take_out()}
       on.click={game.take_out()}
     >
@@ -42,6 +43,7 @@ view RollButton(way: Roll, children: view()) {
     class="icon"
     aria-label={way.label}
     data-tip={way.label}
+    data-tip-keys={way.key_cap}
     disabled={not game.play.can_roll()}
     on.click={viewpoint.roll_die(way)}
   >

@@ -2,8 +2,11 @@ import icons { Icon }
 import widgets/dialog
 import ../game/game
 import ../game/viewpoint
+import ./help { Help }
 
 pub view Toolbar() {
+  var shows_help = false
+
   <div class="tools">
     <Tool label="Undo" disabled={not game.play.history.can_undo()} on.click={game.undo()}>
       <Icon name={icons.undo_2}/>
@@ -22,11 +25,18 @@ pub view Toolbar() {
     <Tool label="Hint" disabled={game.is_solved} on.click={game.take_hint()}>
       <Icon name={icons.lightbulb}/>
     </Tool>
+    <Tool label="Help" on.click={@shows_help = true}>
+      <Icon name={icons.circle_question_mark}/>
+    </Tool>
   </div>
+  if @shows_help { <Help on.close={@shows_help = false}/> }
 }
 
 view Tool(label: Str, children: view(), ...button) {
-  <button class="icon ghost" aria-label={label} data-tip={label} ...>children()</button>
+  <button class="ghost tool" aria-label={label} ...>
+    children()
+    <span class="tool-name">{label}</span>
+  </button>
 }
 
 fn ask_for_new_dice() {
