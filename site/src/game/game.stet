@@ -29,6 +29,8 @@ pub fn choose_die(die: Int) { change(it => it.choose_die(die)) }
 
 pub fn choose_slot(slot: Int) { change(it => it.choose_slot(slot)) }
 
+pub fn pick_up(die: Int) { change(it => it.pick_up(die)) }
+
 pub fn let_go() { change(it => it.let_go()) }
 
 pub fn roll(axis: Side) { change(it => it.roll(axis)) }

@@ -59,6 +59,8 @@ pub fn Play.choose_slot(edit self, slot: Int) {
   }
 }
 
+pub fn Play.pick_up(edit self, die: Int) { @choose(:hand(die)) }
+
 pub fn Play.let_go(edit self) { @choose(:nothing) }
 
 pub fn Play.place(edit self, die: Int, slot: Int) {

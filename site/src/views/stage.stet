@@ -1,5 +1,6 @@
 // The canvas that shows the block. A click on it chooses a slot, and a drag walks round it.
 import browser
+import page
 import extra/gestures
 import ../game/game
 import ../game/viewpoint
@@ -42,6 +43,12 @@ fn watch_size(element: HTMLCanvasElement) {
 
 fn slot_under(event: PointerEvent) -> Int? {
   @block_layout.slot_at(game.board, Point { x: event.x, y: event.y })
+}
+
+// The same, for an event of another element, such as a die that's being dragged from the tray.
+pub fn slot_beneath(event: PointerEvent) -> Int? {
+  box = try page.rect("#block")
+  @block_layout.slot_at(game.board, Point { x: event.client_x - box.x, y: event.client_y - box.y })
 }
 
 fn follow(event: PointerEvent) {

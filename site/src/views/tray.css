@@ -27,6 +27,7 @@ button {
   border: 1.5px solid transparent;
   border-radius: 12px;
   cursor: pointer;
+  touch-action: pan-x;
   user-select: none;
 }
 
@@ -47,3 +48,6 @@ button :global(canvas) { width: 100%; max-width: var(--tray-die); aspect-ratio: 
   font-variant-numeric: tabular-nums;
   line-height: 1.15;
 }
+
+.carried { position: fixed; z-index: 5; translate: -50% -50%; pointer-events: none }
+.carried :global(canvas) { width: 96px; height: 96px }

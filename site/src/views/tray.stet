@@ -1,13 +1,17 @@
 // The dice that are still to be placed.
+import extra/gestures
 import ../game/game
 import ../game/viewpoint
 import ../game/words
 import ../paint/die_picture { DiePicture }
 import ../paint/pips
+import ../rules/die { Die }
 import ../space/camera { Angle }
 import ../space/roll { angle_facing }
 import ../space/rotation { Rotation }
+import ../space/vector { Point }
 import ./die_canvas { DieCanvas }
+import ./stage
 
 pub view Tray() {
   <ul class="tray" aria-label="Tray" tabindex="-1">
@@ -18,30 +22,76 @@ pub view Tray() {
   </ul>
 }
 
-// Each column of numbers is a pair of opposite faces. They stay put as the die rolls.
+// A die can be clicked, or dragged to a slot.
 view TrayDie(die: Int) {
+  var pointers = gestures.Pointers.new()
+  var carried_to: Point? = none
+  var was_dragged = false
+  live is_held = game.play.focus == :hand(die)
+  live angle = angle_facing(viewpoint.front, Angle {})
   live picture = DiePicture {
     die: game.board.puzzle.dice[die],
     rotation: Rotation.of(game.board.poses[die]),
+  }
+
+  fn carry(event: PointerEvent) {
+    if @pointers.move(event) is none { return }
+    if not @was_dragged { game.pick_up(die) }
+    @was_dragged = true
+    @carried_to = Point { x: event.client_x, y: event.client_y }
+    game.point_at(stage.slot_beneath(event))
+  }
+
+  // Escape lets go of a die that's being carried, and then there's nothing to drop.
+  fn drop(event: PointerEvent) {
+    @pointers.lift(event)
+    if @carried_to is none { return }
+    stop_carrying()
+    slot = stage.slot_beneath(event) else return
+    if @is_held and game.board.can_change(slot) { game.choose_slot(slot) }
+  }
+
+  fn stop_carrying() {
+    @carried_to = none
+    game.point_at(none)
   }
 
   <button
     class="plain"
     aria-label={words.die_name(die)}
     aria-description={words.faces_of(game.board, die)}
-    aria-pressed={game.play.focus == :hand(die)}
-    on.click={game.choose_die(die)}
+    aria-pressed={@is_held}
+    on.pointerdown={
+      @was_dragged = false
+      if event.button == 0 { @pointers.press(event) }
+    }
+    on.pointermove={carry(event)}
+    on.pointerup={drop(event)}
+    on.pointercancel={
+      @pointers.cancel(event)
+      stop_carrying()
+    }
+    // A drag ends with a click, which would put the die down again. A key's click has no count.
+    on.click={if event.click_count == 0 or not @was_dragged { game.choose_die(die) }}
   >
-    <DieCanvas
-      picture={@picture}
-      angle={angle_facing(viewpoint.front, Angle {})}
-      width={72.0}
-      aria-hidden="true"
-    />
-    <span class="numbers">
-      for at, count in @picture.die.faces key at {
-        <span style.color={pips.color(count)}>{count}</span>
-      }
-    </span>
+    <DieCanvas picture={@picture} angle={@angle} width={72.0} aria-hidden="true"/>
+    <Numbers die={@picture.die}/>
   </button>
+  if @carried_to is some(point) and @is_held and not is_previewed() {
+    <div class="carried" style.left="{point.x}px" style.top="{point.y}px">
+      <DieCanvas picture={@picture} angle={@angle} width={96.0} aria-hidden="true"/>
+    </div>
+  }
+}
+
+// Each column is a pair of opposite faces. They stay put as the die rolls.
+view Numbers(die: Die) {
+  <span class="numbers">
+    for at, count in die.faces key at { <span style.color={pips.color(count)}>{count}</span> }
+  </span>
+}
+
+// Over an empty slot, the canvas shows the carried die itself.
+fn is_previewed() -> Bool {
+  game.pointed_slot is some(slot) and game.board.occupants[slot] is none
 }

@@ -1,0 +1,57 @@
+import test_tabs { BrowserTab, css, open_tab }
+import ../driver { block, face_point, state_of, tray }
+
+with test_tabs
+
+fn carry_die_to(tab: BrowserTab, point: Point) {
+  tab.hover("Die 2")
+  tab.pointer_down()
+  tab.point_at(block(), point.x, point.y)
+}
+
+fn empty_corner(tab: BrowserTab) -> Point {
+  (face_point(tab, :corner, 7, :top) + face_point(tab, :corner, 7, :bottom)) / 2.0
+}
+
+test "a die can be dragged to a slot" {
+  tab = open_tab("/")
+  carry_die_to(tab, empty_corner(tab))
+  tab.pointer_up()
+  expect tray(tab).is_empty() and tab.attribute("Layer 2, B2", "aria-pressed") == "true"
+}
+
+test "a die that's dropped on a given die, or on nothing, stays in the hand" {
+  tab = open_tab("/")
+  for point in [face_point(tab, :corner, 2, :south), Point { x: 200.0, y: 300.0 }] {
+    carry_die_to(tab, point)
+    expect tab.count(css(".carried")) == 1
+    tab.pointer_up()
+    expect tab.count(css(".carried")) == 0 and tab.attribute("Die 2", "aria-pressed") == "true"
+  }
+
+  tab.press_in("Die 2", "enter")
+  expect tab.attribute("Die 2", "aria-pressed") == "false"
+}
+
+test "Escape calls off a drag" {
+  tab = open_tab("/")
+  carry_die_to(tab, empty_corner(tab))
+  tab.press("escape")
+  tab.pointer_up()
+  expect state_of(tab, "Layer 2, B2") == "vacant"
+}
+
+test "a finger's drag that's interrupted leaves nothing floating, and the next one works" {
+  tab = open_tab("/")
+  corner = empty_corner(tab)
+  tab.finger_down("Die 2", 30.0, 30.0)
+  tab.finger_move("Die 2", 30.0, -20.0)
+  expect tab.count(css(".carried")) == 1
+  tab.cancel_touch()
+  expect tab.count(css(".carried")) == 0 and tray(tab).size == 1
+
+  tab.finger_down("Die 2", 30.0, 30.0)
+  tab.finger_move(block(), corner.x, corner.y)
+  tab.finger_up()
+  expect tray(tab).is_empty()
+}
