@@ -97,3 +97,56 @@ aside {
   border-left: 1px solid var(--line);
   background: var(--panel);
 }
+
+.rules { margin: 0; padding-left: 1.4em; color: var(--faint); font-size: 14px; line-height: 1.6 }
+.rules li { margin: 0 }
+.rules ::marker { color: var(--gold); font-weight: 700 }
+
+@media (max-height: 740px) {
+  .rules { display: none }
+}
+
+/* On a narrow screen the hand moves below the tray, and everything is smaller. */
+@media (max-width: 820px) {
+  :root {
+    --tray-height: 98px;
+    --tray-die: 46px;
+    --plan-cell: 17px;
+    --pad-button: 36px;
+    --pad-die: clamp(64px, 22vw, 120px);
+    --pad-gap: 1px;
+    --net-cell: clamp(36px, 11.5vw, 64px);
+    --net-face: clamp(30px, 8.6vw, 44px);
+    --net-gap: 14px;
+    --net-text: 10px;
+    --note-text: 12px;
+  }
+
+  .page { min-height: 660px }
+  .page > header { gap: 4px; padding: 4px 8px }
+  .level { padding-inline: 10px }
+  .tools { gap: 0 }
+  .tool { min-width: 0; padding-inline: clamp(5px, 2vw, 10px) }
+
+  main { grid-template: "totals" auto "scene" minmax(0, 1fr) "shelf" auto "hand" auto / minmax(0, 1fr) }
+
+  .totals { padding: 6px 6px 0 }
+  .stage { inset: 30px 0 36px 52px }
+  .map { top: 8px; left: 8px }
+  .view-buttons { top: 6px; right: 6px; gap: 0 }
+  .opener { min-width: 0 }
+  .advice { inset: auto 6px 4px }
+  .rules { display: none }
+
+  aside {
+    grid-auto-flow: column;
+    justify-content: space-evenly;
+    padding: 4px 2px 6px;
+    border-top: 1px solid var(--line);
+    border-left: 0;
+  }
+}
+
+@media (max-width: 600px) {
+  h1 { position: absolute; clip-path: inset(50%) }
+}

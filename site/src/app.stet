@@ -42,7 +42,14 @@ view Page() {
           <Tray/>
         }
       </div>
-      <aside aria-label="The chosen die and slot"><Hand/><Net/></aside>
+      <aside aria-label="The chosen die and slot">
+        <ol class="rules">
+          <li>"Faces that touch show the same number."</li>
+          <li>"Each outer wall adds up to its total."</li>
+        </ol>
+        <Hand/>
+        <Net/>
+      </aside>
     </main>
     if @is_choosing_level { <LevelPicker on.close={@is_choosing_level = false}/> }
     <dialog.ConfirmDialog/>

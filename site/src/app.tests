@@ -30,3 +30,15 @@ test "a die can be set with the keyboard alone" {
   tab.press_in("Die 2", "enter")
   expect tray(tab).is_empty()
 }
+
+test "the largest level fits a phone, with the block, the tray and the rolls all on the screen" {
+  tab = open_tab("/")
+  tab.resize(360, 740)
+  driver.go_to(tab, :monolith)
+  expect not tab.overflows_horizontally(css("html"))
+  expect tab.bounding_box(block()).height > 200.0
+  for target in ["Help", "Explode", "Roll down", css(".face-north"), css(".face-bottom")] {
+    box = tab.bounding_box(target)
+    expect box.x + box.width <= 360.0 and box.y + box.height <= 740.0
+  }
+}

@@ -1,4 +1,6 @@
 // The line under the block, which says what's wrong, or else what to do next.
+import ../rules/board { Board }
+import ../rules/fit
 import ../rules/judge { Wall }
 import ../rules/shape { Shape }
 import ./hint { Hint }
@@ -64,16 +66,28 @@ fn warning(shape: Shape, hopeless: [Int]) -> Text {
     "{hopeless.size} slots are"
   }
 
-  "{slots} hopeless: no remaining die fits, however it's rolled."
+  "{slots} hopeless: no remaining die fits in any way."
 }
 
-fn next_step(play: Play) -> Str {
+fn next_step(play: Play) -> Text {
   match play.focus {
+    :nothing if play.board == play.deal.start =>
+      "Make touching faces match, and each wall add up. Choose a die or a slot."
     :nothing => "Choose a die from the tray, or an empty slot to see what it needs."
     :hand(_) => "Now choose a slot for it. You can roll it before or after."
     :slot(slot) if play.board.is_fixed[slot] => "The gray dice were given, and can't be moved."
-    :slot(slot) if play.board.occupants[slot] is none =>
-      "Choose a die from the tray to set it here."
+    :slot(slot) if play.board.occupants[slot] is none => prospects(play.board, slot)
     :slot(_) => "That fits so far. Choose the next die."
   }
+}
+
+// This helps the player to find the slots that are worth working on first.
+fn prospects(board: Board, slot: Int) -> Text {
+  fits = fit.fits(board, slot)
+  if fits.size == 1 {
+    return "Just one die fits here, in just one way. Which is it?"
+  }
+
+  dice = Set.of(fits.map(it => it.die)).size
+  "{dice.with_noun("die fits", "dice fit")} here, in {fits.size} ways. Try one, or look for a tighter slot."
 }

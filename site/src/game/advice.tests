@@ -1,4 +1,4 @@
-import ../rules/fit
+import ../rules/samples
 import ./play { new_play }
 
 fn texts(play: Play, is_open: Bool = false) -> List<Text> {
@@ -11,7 +11,7 @@ test "a disagreement doesn't crowd out the warning about a hopeless slot" {
   play.let_go()
   expect texts(play) == [
     "1 pair of faces disagrees. Explode the block to see where.",
-    "Layer 1, B1 is hopeless: no remaining die fits, however it's rolled.",
+    "Layer 1, B1 is hopeless: no remaining die fits in any way.",
   ]
   expect texts(play, is_open: true)[0] == "1 pair of faces disagrees."
 }
@@ -26,3 +26,13 @@ test "when the faces agree, a wall that's wrong is named" {
 
 expect wall_trouble(Wall { side: :east, target: 6, total: 8, gaps: 1 })
   == "The east wall is 2 over its total."
+
+test "an empty slot says how many dice fit it" {
+  var play = new_play()
+  play.choose_slot(1)
+  expect texts(play) == ["Just one die fits here, in just one way. Which is it?"]
+
+  board = samples.empty_step()
+  ways = fit.fits(board, 2).size
+  expect prospects(board, 2).starts_with("3 dice fit here, in {ways} ways.") and ways > 3
+}

@@ -21,10 +21,12 @@ pub fn faces_of(board: Board, die: Int) -> Text {
 pub fn allowed_pips(need: Need) -> Text {
   allowed = List.filled_by(most_pips + 1, pips => pips).filter(pips => need.allows(pips))
   (some(least), some(most)) = (allowed.first(), allowed.last()) else return "none"
+  if allowed.size > most_pips { return "any" }
   if least == most { "{least}" } else { "{least}–{most}" }
 }
 
 expect allowed_pips(:exactly(4)) == "4"
 expect allowed_pips(:between(least: -4, most: 5)) == "0–5"
+expect allowed_pips(:between(least: -4, most: 9)) == "any"
 expect allowed_pips(:between(least: 9, most: 18)) == "9"
 expect allowed_pips(:between(least: -10, most: -1)) == "none"

@@ -23,11 +23,18 @@ pub fn paint_block(pen: Pen, scene: Scene) {
     }
   }
 
-  // The labels go over everything, so that no die can hide a disagreement once the block is open.
-  if not scene.is_open() { return }
+  // The signs go over everything, so that no die can hide one.
+  for slot in scene.hopeless_slots {
+    slot_picture.paint_warning(pen, layout.camera, layout.centers[slot])
+  }
+
+  if scene.is_open() { paint_labels(pen, scene) }
+}
+
+fn paint_labels(pen: Pen, scene: Scene) {
   pen.global_alpha = scene.motion.openness
   for seam in scene.seams {
-    if not seam.agrees() { seam_picture.paint_label(pen, layout, seam) }
+    if not seam.agrees() { seam_picture.paint_label(pen, scene.layout, seam) }
   }
 
   pen.global_alpha = 1
@@ -54,9 +61,7 @@ fn paint_slot(pen: Pen, scene: Scene, slot: Int) {
   (camera, center) = (scene.layout.camera, scene.layout.centers[slot])
   if scene.die_in(slot) is some(picture) { return paint_die(pen, camera, picture) }
   slot_picture.paint_frame(pen, camera, center, scene.look(slot), scene.lit_side(slot))
-  if scene.hopeless_slots.has(slot) {
-    slot_picture.paint_warning(pen, camera, center)
-  } else {
+  if not scene.hopeless_slots.has(slot) {
     slot_picture.paint_marker(pen, camera, center, scene.look(slot))
   }
 }

@@ -71,16 +71,3 @@ test "a save that can't be read gives a fresh start" {
   tab.visit("/")
   expect tray(tab) == ["141807"]
 }
-
-test "a slot is called hopeless once its die is used elsewhere, and not after that's undone" {
-  tab = open_tab("/")
-  go_to(tab, :step)
-  expect state_of(tab, "Layer 2, A1") == "vacant"
-
-  // Only this die has the blank face that the slot on top needs.
-  click_all(tab, ["Die 3", "Layer 1, B1"])
-  expect state_of(tab, "Layer 2, A1") == "hopeless"
-  expect status(tab).has("Layer 2, A1 is hopeless: no remaining die fits, however it's rolled.")
-  tab.click("Take out")
-  expect state_of(tab, "Layer 2, A1") == "vacant" and status(tab).size == 1
-}

@@ -36,3 +36,21 @@ svg { background: var(--ivory) }
 .need small { color: inherit; font-size: 0.88em; font-weight: 400 }
 .met { border-color: var(--good); background: #12664a }
 .unmet { border-color: var(--bad); background: #a8182a }
+
+.unfolded { position: relative }
+
+/* It sits in the corner that the cross leaves free. */
+.caption {
+  position: absolute;
+  inset: calc(var(--net-face) / 2) 0 auto 50%;
+  margin: 0;
+  color: var(--gold);
+  font-size: calc(var(--net-text) + 2px);
+  font-weight: 600;
+  text-align: center;
+}
+
+@media (max-width: 820px) {
+  .need { top: calc(100% - 1px); padding: 0 4px }
+  .need small { display: none }
+}

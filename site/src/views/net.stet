@@ -17,14 +17,22 @@ fn die_in(place: Int?) -> Int? { game.board.occupants[try place] }
 pub view Net() {
   live front = viewpoint.front
 
-  <ul class="net" aria-label="Faces">
-    <Face side={:top} place="above"/>
-    <Face side={left_of(@front)} place="left"/>
-    <Face side={@front} place="front"/>
-    <Face side={right_of(@front)} place="right"/>
-    <Face side={@front.opposite()} place="back"/>
-    <Face side={:bottom} place="below"/>
-  </ul>
+  <div class="unfolded">
+    <p class="caption">{caption()}</p>
+    <ul class="net" aria-label="Faces">
+      <Face side={:top} place="above"/>
+      <Face side={left_of(@front)} place="left"/>
+      <Face side={@front} place="front"/>
+      <Face side={right_of(@front)} place="right"/>
+      <Face side={@front.opposite()} place="back"/>
+      <Face side={:bottom} place="below"/>
+    </ul>
+  </div>
+}
+
+fn caption() -> Text {
+  if @slot is some(place) { return words.slot_name(game.board.puzzle.shape, place) }
+  if @shown_die is none { "" } else { "In your hand" }
 }
 
 view Face(side: Side, place: Literal) {

@@ -51,3 +51,7 @@ button :global(canvas) { width: 100%; max-width: var(--tray-die); aspect-ratio: 
 
 .carried { position: fixed; z-index: 5; translate: -50% -50%; pointer-events: none }
 .carried :global(canvas) { width: 96px; height: 96px }
+
+@media (max-width: 820px) {
+  li { min-width: 54px }
+}
