@@ -39,7 +39,7 @@ pub fn is_painted(tab: BrowserTab, point: Point, color: (Int, Int, Int)) -> Bool
 
 // The pips in the net, in the order top, bottom, north, south, east, west.
 pub fn net(tab: BrowserTab) -> List<Int> {
-  Side.all.map(side => tab.count(css(".face-{side.name} circle")))
+  Side.all.map(side => tab.count(css(".face-{side.name} .shown circle")))
 }
 
 // The tags in the net, in the same order.

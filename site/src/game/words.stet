@@ -19,7 +19,7 @@ pub fn faces_of(board: Board, die: Int) -> Text {
 
 // The numbers that a face could have, as in "4", "0–5" or "none".
 pub fn allowed_pips(need: Need) -> Text {
-  allowed = List.filled_by(most_pips + 1, pips => pips).filter(pips => need.allows(pips))
+  allowed = need.choices()
   (some(least), some(most)) = (allowed.first(), allowed.last()) else return "none"
   if allowed.size > most_pips { return "any" }
   if least == most { "{least}" } else { "{least}–{most}" }

@@ -20,14 +20,18 @@ fn front_sides(camera: Camera) -> List<Side> {
 
 pub fn paint_frame(pen: Pen, camera: Camera, center: Vector, look: SlotLook, lit_side: Side?) {
   pen.line_width = 1.2
-  pen.stroke_style = "rgb({look.color} / {0.24 * look.strength})"
   for side in front_sides(camera) {
     glass = "rgb({look.color} / {0.08 * look.strength * camera.light_on(toward(side))})"
     pen.begin_path()
     trace_square(pen, camera, face_of(center, 1.0, side))
     pen.fill_style = if side == lit_side { "rgb(60 190 255 / 0.35)" } else { glass }
     pen.fill()
-    pen.stroke()
+
+    // The dark line shows against the dice, and the light one against the table.
+    for color in ["rgb(0 110 95 / 0.5)", "rgb({look.color} / {0.2 * look.strength})"] {
+      pen.stroke_style = color
+      pen.stroke()
+    }
   }
 }
 

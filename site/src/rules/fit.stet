@@ -19,6 +19,10 @@ pub fn Need.allows(self, pips: Pips) -> Bool {
   }
 }
 
+pub fn Need.choices(self) -> List<Pips> {
+  List.filled_by(most_pips + 1, pips => Pips(pips)).filter(pips => @allows(pips))
+}
+
 // This goes by the other slots, so it's the same whether or not this one has a die.
 pub fn need(board: Board, slot: Int, side: Side) -> Need {
   require 0 <= slot < board.size()

@@ -42,10 +42,14 @@ pub fn Layout.new(shape: Shape, angle: Angle, spacing: F64, size: Point) -> Layo
   }
 }
 
-// An empty slot is see-through apart from its marker, so what's behind it can be picked too.
-pub fn Layout.slot_at(self, board: Board, point: Point) -> Int? {
+// An empty slot is see-through apart from its marker, so what's behind it can be picked too. But
+// someone who points through one at a given die, or while placing a die, means the empty slot.
+pub fn Layout.slot_at(self, board: Board, point: Point, is_placing: Bool = false) -> Int? {
+  outermost = @nearest_hit(point, _ => 1.0)
   solid = @nearest_hit(point, slot => if board.occupants[slot] is none { marker_edge } else { 1.0 })
-  solid else @nearest_hit(point, _ => 1.0)
+    else return outermost
+  is_passed_over = board.occupants[solid] is not none and (is_placing or board.is_fixed[solid])
+  if is_passed_over { outermost } else { solid }
 }
 
 fn Layout.nearest_hit(self, point: Point, edge_of: fn(Int) -> F64) -> Int? {

@@ -18,6 +18,7 @@ test "a point picks the nearest die, and sees through an empty slot to the one b
   edge = middle + Point { x: 0.4 * layout.camera.scale }
   expect layout.slot_at(step_with([0, 1]), edge) == 1
   expect layout.slot_at(step_with([0]), edge) == 0
+  expect layout.slot_at(step_with([0]), edge, is_placing: true) == 1
   expect layout.slot_at(step_with([0]), middle) == 1
   expect layout.slot_at(step_with([]), edge) == 1
   expect layout.slot_at(step_with([0, 1, 2]), Point { x: 1.0, y: 1.0 }) is none

@@ -19,7 +19,9 @@ pub view Hand() {
       if game.play.chosen_die() is some(die) {
         <ChosenDie die={die}/>
       } else {
-        <span>"Choose a die"</span>
+        <span>
+          if game.is_solved { "Well built" } else { "Choose a die" }
+        </span>
       }
     </div>
     <RollButton way={:right}><Icon name={icons.arrow_right}/></RollButton>

@@ -47,6 +47,7 @@ test "the net says what a slot needs, and which faces give it" {
   tab = open_tab("/")
   tab.click("Layer 2, B2")
   expect needs(tab) == ["wall 8", "match 1", "match 7", "wall 0", "wall 1", "match 4"]
+  expect tab.count(css(".face-north .wanted circle")) == 7
   tab.click("Die 2")
   tab.click("Roll up")
   expect needs(tab) == ["wall 8 ✓", "match 1 ✓", "match 7 ✗", "wall 0 ✗", "wall 1 ✗", "match 4 ✗"]

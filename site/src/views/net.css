@@ -17,6 +17,7 @@ li { position: relative; display: grid; justify-items: center; margin: 0 }
 
 svg, .blank { box-sizing: border-box; width: var(--net-face); height: var(--net-face); border-radius: 16% }
 svg { background: var(--ivory) }
+.wanted { opacity: 0.6 }
 .blank { border: 1.5px dashed #3c6664 }
 
 .need {

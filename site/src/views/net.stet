@@ -41,13 +41,19 @@ view Face(side: Side, place: Literal) {
 
   <li class="face-{side.name}" style.grid-area={place}>
     <span class="name">{side.label}</span>
-    if @count is some(count) { <Spots count={count}/> } else { <div class="blank"></div> }
+    if @count is some(count) {
+      <Spots class="shown" count={count}/>
+    } else if @need?.choices() is some([only]) {
+      <Spots class="wanted" count={only}/>
+    } else {
+      <div class="blank"></div>
+    }
     if @need is some(need) and need != :anything { <NeedTag need={need} count={@count}/> }
   </li>
 }
 
-view Spots(count: Pips) {
-  <svg viewBox="-0.5 -0.5 1 1" role="img" aria-label={count.with_noun("pip", "pips")}>
+view Spots(count: Pips, ...svg) {
+  <svg viewBox="-0.5 -0.5 1 1" role="img" aria-label={count.with_noun("pip", "pips")} ...>
     for at, spot in pips.spots(count) key at {
       <circle cx={spot.x} cy={spot.y} r={pips.radius(count)} fill={pips.color(count)}/>
     }

@@ -41,14 +41,16 @@ fn watch_size(element: HTMLCanvasElement) {
   }).observe(element)
 }
 
-fn slot_under(event: PointerEvent) -> Int? {
-  @block_layout.slot_at(game.board, Point { x: event.x, y: event.y })
+fn slot_at(point: Point) -> Int? {
+  @block_layout.slot_at(game.board, point, is_placing: game.play.focus is :hand(_))
 }
+
+fn slot_under(event: PointerEvent) -> Int? { slot_at(Point { x: event.x, y: event.y }) }
 
 // The same, for an event of another element, such as a die that's being dragged from the tray.
 pub fn slot_beneath(event: PointerEvent) -> Int? {
   box = try page.rect("#block")
-  @block_layout.slot_at(game.board, Point { x: event.client_x - box.x, y: event.client_y - box.y })
+  slot_at(Point { x: event.client_x - box.x, y: event.client_y - box.y })
 }
 
 fn follow(event: PointerEvent) {

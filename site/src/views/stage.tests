@@ -80,3 +80,9 @@ test "a touch that's interrupted doesn't spoil the next tap" {
   tab.finger_up()
   expect tab.attribute("Layer 1, A2", "aria-pressed") == "true"
 }
+
+test "a click anywhere in the empty corner chooses it, though given dice show through" {
+  tab = open_tab("/")
+  click_block(tab, face_point(tab, :corner, 5, :south))
+  expect tab.attribute("Layer 2, B2", "aria-pressed") == "true"
+}
