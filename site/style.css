@@ -60,6 +60,7 @@ h1 { margin: 0 10px 0 0; color: var(--gold); font-size: 22px; white-space: nowra
 .tools { display: flex; gap: 2px; margin-left: auto }
 
 .tool { padding-inline: 10px }
+.tool[aria-pressed="true"]:not(:hover) { background: none; box-shadow: none }
 
 @media (max-width: 1180px) {
   .tool-name { display: none }
@@ -126,7 +127,7 @@ aside {
   .page > header { gap: 4px; padding: 4px 8px }
   .level { padding-inline: 10px }
   .tools { gap: 0 }
-  .tool { min-width: 0; padding-inline: clamp(5px, 2vw, 10px) }
+  .tool { min-width: 0; padding-inline: clamp(4px, 1.7vw, 10px) }
 
   main { grid-template: "totals" auto "scene" minmax(0, 1fr) "shelf" auto "hand" auto / minmax(0, 1fr) }
 

@@ -6,6 +6,7 @@ import ../rules/judge
 import ../rules/side { Side }
 import ./play { Play }
 import ./progress { Progress, SavedGame, medal_for }
+import ./sound
 
 live saved = storage.slot("block-of-dice", Progress {}, on.outside_change: follow_other_tab())
 
@@ -15,6 +16,9 @@ pub var play = @saved.value.record(@level).game.resume(@level)
 
 // The slot that the pointer or the keyboard's focus is on.
 pub var pointed_slot: Int? = none
+
+// How many blocks have been finished since the page was opened.
+pub var wins = 0
 
 pub live progress = @saved.value
 pub live board = @play.board
@@ -60,7 +64,16 @@ pub fn deal_again() {
 fn change(make_change: pure fn(edit Play)) {
   before = copy @board
   make_change(edit @play)
-  if @board != before { save() }
+  if @board == before { return }
+  save()
+  if @is_solved {
+    @wins += 1
+    sound.chime()
+  } else if @board.occupants != before.occupants {
+    sound.knock()
+  } else {
+    sound.tick()
+  }
 }
 
 fn resume(game: SavedGame) {

@@ -34,6 +34,14 @@ task animate {
   }
 }
 
+task celebrate {
+  restart on game.wins
+
+  if game.wins == 0 { return }
+  @is_open = false
+  @shown.cheer = 1.0
+}
+
 pub fn go_to(level: Level) {
   game.open(level)
   arrive()

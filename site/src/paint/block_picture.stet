@@ -3,6 +3,7 @@ import browser
 import ../rules/judge { Seam }
 import ../rules/side { Side }
 import ../space/vector { Vector }
+import ./confetti { paint_confetti }
 import ./die_picture { paint_die }
 import ./pen { Pen }
 import ./scene { Scene }
@@ -29,6 +30,10 @@ pub fn paint_block(pen: Pen, scene: Scene) {
   }
 
   if scene.is_open() { paint_labels(pen, scene) }
+  if scene.motion.cheer > 0.0 {
+    reach = layout.table_radius * layout.camera.scale
+    paint_confetti(pen, layout.camera, reach, 1.0 - scene.motion.cheer)
+  }
 }
 
 fn paint_labels(pen: Pen, scene: Scene) {

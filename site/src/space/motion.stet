@@ -1,4 +1,5 @@
 // Everything on the canvas that glides to where it should be.
+import math { pi }
 import ../rules/board { Board }
 import ./camera { Angle }
 import ./rotation { Rotation }
@@ -7,6 +8,7 @@ pub data Motion {
   angle: Angle,
   openness: F64,  // This is 0 for a solid block, and 1 for the exploded view.
   dice: List<DieMotion>,
+  cheer: F64 = 0.0,  // This runs down from 1 while a finished block takes its bow.
 }
 
 // `landing` is 0 for a die in the tray, and rises to 1 as the die drops into its slot. Below 0,
@@ -14,6 +16,7 @@ pub data Motion {
 pub data DieMotion { rotation: Rotation, landing: F64 }
 
 const landing_seconds = 0.24
+const cheer_seconds = 1.9
 
 pub fn Motion.at_rest(board: Board, angle: Angle, is_open: Bool) -> Motion {
   Motion {
@@ -45,6 +48,7 @@ pub fn Motion.advance(edit self, goal: Motion, seconds: F64) {
   @angle.yaw = eased(@angle.yaw, goal.angle.yaw, share)
   @angle.pitch = eased(@angle.pitch, goal.angle.pitch, share)
   @openness = eased(@openness, goal.openness, share)
+  @cheer = max(@cheer - seconds / cheer_seconds, 0.0)
   for at, wanted in goal.dice {
     edit die = @dice[at]
     die.rotation = die.rotation.eased(wanted.rotation, min(1.3 * share, 1.0))
@@ -58,3 +62,6 @@ fn eased(now: F64, goal: F64, share: F64) -> F64 {
 
 // The distance from the middle of one die to the middle of the next.
 pub fn Motion.spacing(self) -> F64 { 1.0 + 0.95 * @openness }
+
+// A finished block spins once, to show all of its walls.
+pub fn Motion.spun_angle(self) -> Angle { @angle.turned(pi * (1.0 - (pi * @cheer).cos()), 0.0) }

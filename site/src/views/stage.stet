@@ -15,7 +15,7 @@ var size = Point {}
 var pointers = gestures.Pointers.new()
 
 live block_layout =
-  Layout(game.board.puzzle.shape, viewpoint.shown.angle, viewpoint.shown.spacing(), @size)
+  Layout(game.board.puzzle.shape, viewpoint.shown.spun_angle(), viewpoint.shown.spacing(), @size)
 
 live block_scene = Scene {
   board: game.board,

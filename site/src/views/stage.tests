@@ -86,3 +86,21 @@ test "a click anywhere in the empty corner chooses it, though given dice show th
   click_block(tab, face_point(tab, :corner, 5, :south))
   expect tab.attribute("Layer 2, B2", "aria-pressed") == "true"
 }
+
+test "a finished block closes up, takes its bow, and comes to rest where it was" {
+  tab = open_tab("/")
+  tab.click("Explode")
+  driver.solve_corner(tab)
+  wait(3s)
+  expect tab.is_visible("Explode")
+  expect is_painted(tab, face_point(tab, :corner, 7, :east), one)
+  expect is_painted(tab, face_point(tab, :corner, 2, :south), seven)
+}
+
+test "with reduced motion, the block is drawn at once as it will end up" {
+  tab = open_tab("/")
+  tab.set_reduced_motion(true)
+  driver.solve_corner(tab)
+  wait(100ms)
+  expect is_painted(tab, face_point(tab, :corner, 7, :east), one)
+}

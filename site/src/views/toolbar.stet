@@ -1,6 +1,7 @@
 import icons { Icon }
 import widgets/dialog
 import ../game/game
+import ../game/sound
 import ../game/viewpoint
 import ./help { Help }
 
@@ -24,6 +25,9 @@ pub view Toolbar() {
     <Tool label="New dice" on.click={await ask_for_new_dice()}><Icon name={icons.dices}/></Tool>
     <Tool label="Hint" disabled={game.is_solved} on.click={game.take_hint()}>
       <Icon name={icons.lightbulb}/>
+    </Tool>
+    <Tool label="Sound" aria-pressed={not sound.is_muted} on.click={sound.toggle()}>
+      <Icon name={if sound.is_muted { icons.volume_x } else { icons.volume_2 }}/>
     </Tool>
     <Tool label="Help" on.click={@shows_help = true}>
       <Icon name={icons.circle_question_mark}/>

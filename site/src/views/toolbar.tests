@@ -22,3 +22,11 @@ test "a hint turns a die that's the wrong way round" {
   expect status(tab) == ["Every face agrees, and every wall shows its total."]
   expect tab.is_disabled("Hint")
 }
+
+test "the sound stays off once it's turned off" {
+  tab = open_tab("/")
+  expect tab.attribute("Sound", "aria-pressed") == "true"
+  tab.click("Sound")
+  tab.reload()
+  expect tab.attribute("Sound", "aria-pressed") == "false"
+}
