@@ -5,8 +5,8 @@ pub table Level | title: Str  | givens: Int | wrong_moves: Int | plan: Str {
   corner        | "Corner"    | 7           | 0                | "##/## ##/##"
   step          | "Step"      | 1           | 0                | "## #."
   slab          | "Slab"      | 1           | 0                | "##/##"
-  stairs        | "Stairs"    | 2           | 0                | "### ##. #.."
-  arch          | "Arch"      | 3           | 0                | "#.# #.# ###"
+  stairs        | "Stairs"    | 2           | 1                | "### ##. #.."
+  arch          | "Arch"      | 3           | 1                | "#.# #.# ###"
   cube          | "Cube"      | 3           | 0                | "##/## ##/##"
   podium        | "Podium"    | 2           | 2                | "###/### .#./.#."
   staircase     | "Staircase" | 4           | 2                | "###/### ##./##. #../#.."
