@@ -41,13 +41,14 @@ fn explanation(given: Hint) -> Str {
 }
 
 fn mistake(play: Play, is_open: Bool) -> Text? {
-  count = judge.disagreements(play.board).size
-  if count == 0 {
+  seams = judge.disagreements(play.board)
+  if seams.is_empty() {
     return judge.walls(play.board).filter_map(wall_trouble).first()
   }
 
-  trouble = count.with_noun("pair of faces disagrees", "pairs of faces disagree")
-  if play.can_take_out() { return "{trouble}. Roll the die, or try another." }
+  trouble = seams.size.with_noun("pair of faces disagrees", "pairs of faces disagree")
+  is_chosen = play.chosen_slot() is some(slot) and seams.any(seam => seam.involves(slot))
+  if is_chosen and play.can_roll() { return "{trouble}. Roll the die, or try another." }
   if is_open { "{trouble}." } else { "{trouble}. Explode the block to see where." }
 }
 

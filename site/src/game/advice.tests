@@ -36,3 +36,12 @@ test "an empty slot says how many dice fit it" {
   ways = fit.fits(board, 2).size
   expect prospects(board, 2).starts_with("3 dice fit here, in {ways} ways.") and ways > 3
 }
+
+test "the chosen die isn't blamed for another's disagreement" {
+  var play = new_play()
+  play.place(1, 1)
+  play.roll(:top)
+  expect texts(play)[0] == "1 pair of faces disagrees. Roll the die, or try another."
+  play.place(2, 2)
+  expect texts(play) == ["1 pair of faces disagrees. Explode the block to see where."]
+}

@@ -63,6 +63,8 @@ pub data Seam { slot: Int, side: Side, other: Int, pips: Pips, other_pips: Pips 
 
 pub fn Seam.agrees(self) -> Bool { @pips == @other_pips }
 
+pub fn Seam.involves(self, slot: Int) -> Bool { @slot == slot or @other == slot }
+
 // Whether this side of this slot is one of the seam's two faces.
 pub fn Seam.joins(self, slot: Int, side: Side) -> Bool {
   (@slot == slot and @side == side) or (@other == slot and @side == side.opposite())

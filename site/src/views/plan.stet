@@ -49,7 +49,6 @@ fn state_of(slot: Int) -> SlotState {
   if game.hopeless_slots.has(slot) { return :hopeless }
   if game.board.occupants[slot] is none { return :vacant }
   if game.board.is_fixed[slot] { return :given }
-  disagrees =
-    game.seams.any(seam => not seam.agrees() and (seam.slot == slot or seam.other == slot))
+  disagrees = game.seams.any(seam => not seam.agrees() and seam.involves(slot))
   if disagrees { :disagreeing } else { :filled }
 }
