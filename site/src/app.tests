@@ -42,3 +42,17 @@ test "the largest level fits a phone, with the block, the tray and the rolls all
     expect box.x + box.width <= 360.0 and box.y + box.height <= 740.0
   }
 }
+
+test "the game goes on when the browser has no room to save it" {
+  tab = open_tab("/")
+  tab.set_storage_full(true)
+  driver.solve_corner(tab)
+  expect tab.is_visible("Corner built")
+}
+
+test "nothing that's pressed at random breaks the page" {
+  set_time_limit(120s)
+  tab = open_tab("/")
+  driver.go_to(tab, :podium)
+  tab.run_random_steps(60)
+}

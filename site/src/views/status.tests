@@ -27,3 +27,15 @@ test "a hopeless slot has a warning sign on the canvas" {
   click_all(tab, ["Die 3", "Layer 1, B1"])
   expect is_painted(tab, beside_mark, orange)
 }
+
+test "a hint says what it did, until the player goes on" {
+  tab = open_tab("/")
+  go_to(tab, :step)
+  click_all(tab, ["Die 3", "Layer 1, B1", "Hint"])
+  expect status(tab) == ["That die belongs in another slot, so it's back in your hand."]
+  expect tab.attribute("Die 3", "aria-pressed") == "true"
+  click_all(tab, ["Layer 2, A1", "Hint"])
+  expect status(tab) == ["That was the right die for the slot, and now it's the right way round."]
+  tab.click("Layer 1, B1")
+  expect status(tab) == ["Just one die fits here, in just one way. Which is it?"]
+}

@@ -1,5 +1,5 @@
 import test_tabs { css, open_tab, wait }
-import ../driver { block, click_all, face_point, is_painted, status }
+import ../driver { block, click_all, face_point, go_to, is_painted, net, status }
 
 with test_tabs
 
@@ -43,4 +43,27 @@ test "pointing at a wall's total lights its faces, and a click turns to it" {
   wait(2s)
   expect tab.texts(css(".net .name"))[2] == "North"
   expect is_painted(tab, face_point(tab, :corner, 2, :south), (29, 91, 216))
+}
+
+test "an arch's walls count the faces inside it" {
+  tab = open_tab("/")
+  go_to(tab, :arch)
+  for _ in 0..4 { tab.click("Hint") }
+  var totals = [0; 6]
+  for (slot, exposed) in [
+    ("Layer 1, A1", "-BNSEW"),
+    ("Layer 1, C1", "-BNSEW"),
+    ("Layer 2, A1", "--NSEW"),
+    ("Layer 2, C1", "--NSEW"),
+    ("Layer 3, A1", "T-NS-W"),
+    ("Layer 3, B1", "TBNS--"),
+    ("Layer 3, C1", "T-NSE-"),
+  ] {
+    tab.click(slot)
+    for side, pips in net(tab) {
+      if exposed[side] != '-' { totals[side] += pips }
+    }
+  }
+
+  expect tab.texts(css(".walls .sum")) == totals.map(total => "{total} / {total}")
 }
