@@ -1,4 +1,4 @@
-import ./orientation { orientations, upright }
+import ./orientation { orientations }
 
 // It has 1 on top, 6 below, 5 to the north, 2 to the south, 3 to the east and 4 to the west.
 const ordinary = Die { faces: [1, 6, 5, 2, 3, 4] }
