@@ -71,7 +71,6 @@ pub fn fits(board: Board, slot: Int) -> List<Fit> {
 
   var found = List<Fit>()
   for die in 0..board.size() {
-    invariant found.all(fit => suits(board, slot, fit.die, fit.pose))
     invariant every tried in 0..die {
       every pose: Orientation {
         if suits(board, slot, tried, pose) { found.has(Fit { die: tried, pose }) }
@@ -121,10 +120,7 @@ fn has_no_fit(board: Board, slot: Int) -> Bool {
   require 0 <= slot < board.size()
   claim result == is_hopeless(board, slot)
 
-  if board.occupants[slot] is not none { return false }
-  found = fits(board, slot)
-  prove if found.size > 0 { suits(board, slot, found[0].die, found[0].pose) }
-  found.is_empty()
+  board.occupants[slot] is none and fits(board, slot).is_empty()
 }
 
 pub spec fn is_hopeless(board: Board, slot: Int) -> Bool {
