@@ -1,6 +1,7 @@
 // Draws what the exploded view reveals between two dice.
 import browser
 import ../rules/judge { Seam }
+import ../space/camera { Camera }
 import ../space/layout { Layout }
 import ../space/vector { Vector, toward }
 import ./pen { Pen, write }
@@ -21,17 +22,14 @@ pub fn paint_thread(pen: Pen, layout: Layout, seam: Seam) {
   pen.stroke()
 }
 
-// A label gives the two numbers that disagree, starting with the upper die or the left one.
+// The two numbers that disagree, starting with the upper die's or the left one's.
+fn label_text(camera: Camera, seam: Seam) -> Text {
+  is_first = seam.side != :top and camera.shift(toward(seam.side)).x > 0.0
+  if is_first { "{seam.pips} ≠ {seam.other_pips}" } else { "{seam.other_pips} ≠ {seam.pips}" }
+}
+
 pub fn paint_label(pen: Pen, layout: Layout, seam: Seam) {
   middle = layout.camera.project(middle_of(layout, seam))
-  step = layout.camera.shift(toward(seam.side))
-  is_first = seam.side != :top and step.x > 0.0
-  (first, second) = if is_first {
-    (seam.pips, seam.other_pips)
-  } else {
-    (seam.other_pips, seam.pips)
-  }
-
   pen.begin_path()
   pen.round_rect(middle.x - 26.0, middle.y - 12.0, 52, 24, 12)
   pen.fill_style = "#c81e32"
@@ -39,5 +37,5 @@ pub fn paint_label(pen: Pen, layout: Layout, seam: Seam) {
   pen.line_width = 1.5
   pen.stroke_style = "white"
   pen.stroke()
-  write(pen, "{first} ≠ {second}", middle, 14.0, "white")
+  write(pen, label_text(layout.camera, seam), middle, 14.0, "white")
 }

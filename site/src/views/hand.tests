@@ -1,4 +1,4 @@
-import test_tabs { css, open_tab, role, wait }
+import test_tabs { BrowserTab, css, open_tab, role, wait }
 import ../driver { face_point, is_painted, needs, net, state_of, tray }
 
 with test_tabs
@@ -79,4 +79,21 @@ test "a given die can be read, but not rolled or taken out" {
   tab.click("Layer 1, A1")
   expect net(tab) == [0, 8, 1, 1, 9, 2]
   expect tab.is_disabled("Roll up") and tab.is_disabled("Take out")
+}
+
+// The color in the middle of the top face of a die that's drawn by itself.
+fn top_pip(tab: BrowserTab, canvas: Str) -> (Int, Int, Int) {
+  box = tab.bounding_box(canvas)
+  color = tab.color_at(canvas, box.width * 0.5, box.height * 0.245)
+  (color.r, color.g, color.b)
+}
+
+test "the tray and the hand both draw the chosen die as it's rolled" {
+  tab = open_tab("/")
+  canvases = [css(".tray canvas"), role(:img, "The chosen die")]
+  tab.click("Die 2")
+  expect canvases.all(canvas => top_pip(tab, canvas) == (211, 32, 47))
+  tab.click("Twist right")
+  wait(1s)
+  expect canvases.all(canvas => top_pip(tab, canvas) == (212, 42, 147))
 }

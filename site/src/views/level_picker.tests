@@ -71,3 +71,13 @@ test "a save that can't be read gives a fresh start" {
   tab.visit("/")
   expect tray(tab) == ["141807"]
 }
+
+test "the pointer may rest on a slot that the next level doesn't have" {
+  tab = open_tab("/")
+  solve_corner(tab)
+  wait(3s)
+  corner = driver.face_point(tab, :corner, 7, :top)
+  tab.point_at(driver.block(), corner.x, corner.y)
+  tab.press("enter")
+  expect tray(tab).size == 2 and tab.count(css(".net li")) == 6
+}
