@@ -83,7 +83,9 @@ Nothing tests how the sounds sound, or how the confetti looks.
 A saved game has only its deal's number, so a change to the dealer or to a level changes the dice in
 people's saved games.
 
-It uses Stet's look, icons, dialogs, tooltips, shortcuts, gestures and undo. It leaves out
-extra/zoomable, which pans a flat picture, where this block has to turn in space. It leaves out
-toasts too, since a warning has to stay for as long as it's true. The six totals are buttons and not
-an extra/data_table, as they have nothing to sort or filter.
+It uses Stet's look, icons, dialogs, tooltips, shortcuts, gestures and undo. It leaves out these:
+
+- extra/zoomable pans a flat picture, and this block has to turn in space.
+- extra/sortable moves rows between lists, and a die is dropped on a canvas.
+- A toast goes away by itself, and a warning has to stay for as long as it's true.
+- extra/data_table would have nothing to sort or filter in the six totals, which are buttons.
