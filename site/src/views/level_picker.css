@@ -21,6 +21,7 @@ p { margin-right: auto; color: var(--faint) }
 .levels button:hover { background: var(--muted) }
 .levels button[aria-current="true"] { border-color: var(--gold) }
 canvas { width: 100%; max-width: 150px; aspect-ratio: 150 / 112 }
+strong { font-size: min(1em, 3.3vw); white-space: nowrap }
 small { color: var(--faint) }
 
 .badge-place { position: absolute; top: 6px; right: 8px }
