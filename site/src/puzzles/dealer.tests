@@ -1,3 +1,5 @@
+import codec
+import sha256
 import ../rules/fit
 
 fn check_deal(level: Level, number: Int) {
@@ -50,3 +52,42 @@ test "a number always gives the same deal, which saved games rely on" {
     == [[6, 3, 2, 5, 0, 5], [2, 2, 9, 4, 1, 3], [2, 3, 8, 2, 0, 6]]
   expect deal(:step, 2) != deal(:step, 1)
 }
+
+// All that a saved game takes for granted: the shape, the totals, and each die and how it starts.
+fn describe(start: Board) -> Text {
+  cells = start.puzzle.shape.cells.map(cell => "{cell.x}{cell.y}{cell.z}")
+  targets = Side.all.map(side => "{start.puzzle.target(side)}")
+  dice = List.filled_by(start.size(), die => {
+    faces = start.puzzle.dice[die].faces.map(pips => "{pips}").join("")
+    "{faces} {start.poses[die].top.name} {start.poses[die].south.name} {start.slot_of(die) else -1}"
+  })
+
+  (cells + targets + dice).join(",")
+}
+
+// A digest of a level's first deals, and of the last one that a save can name.
+fn fingerprint(level: Level) -> Text {
+  numbers = List.filled_by(20, at => at + 1) + [Int(u32.max_value())]
+  deals = numbers.map(number => describe(deal(level, number).start))
+  codec.hex(sha256.sha256(deals.join("\n"))[..6])
+}
+
+// A save holds only its deal's number. So if one of these changes, people's saved games on that
+// level come back with other dice. The deals include some that were eased with another given die.
+test fingerprint {
+  :corner    => "99f26d55b1dc"
+  :step      => "e9d49abb4361"
+  :slab      => "77e53ed59c53"
+  :stairs    => "c9a23caca57e"
+  :arch      => "b5a4ed941d68"
+  :cube      => "830f4e86995b"
+  :podium    => "11a2fb8d1b25"
+  :staircase => "9ef4dc8f7a5f"
+  :gatehouse => "309ca9e7c41e"
+  :ziggurat  => "9e79334ba8f9"
+  :viaduct   => "1388cb1b141c"
+  :monolith  => "7558fd79a3c7"
+}
+
+// A new level needs a row above, and goes last, since a level's position seeds its deals.
+expect Level.all.size == 12
