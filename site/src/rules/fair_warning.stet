@@ -23,7 +23,7 @@ pub proof fn never_cries_wolf(board: Board, finished: Board, slot: Int) {
       and board.occupants[slot] is none
       and finished.occupants[slot] is some(die) {
     prove every side: Side {
-      fit.need(board, slot, side).allows(finished.die_shows(die, side))
+      fit.face_fits(board, slot, side, finished.die_shows(die, side))
     } by {
       meets_need(board, finished, slot, die, side)
     }
@@ -37,7 +37,7 @@ proof fn meets_need(board: Board, finished: Board, slot: Int, die: Int, side: Si
   require 0 <= slot < board.size()
     and board.occupants[slot] is none
     and finished.occupants[slot] == die
-  claim fit.need(board, slot, side).allows(finished.die_shows(die, side))
+  claim fit.face_fits(board, slot, side, finished.die_shows(die, side))
 
   if board.puzzle.shape.neighbor(slot, side) is some(other) {
     prove judge.is_peaceful(finished, slot, side, other)

@@ -1,7 +1,7 @@
 // What a slot asks of a die, and whether any of the remaining dice can give it.
 import ./board { Board }
 import ./die { Die, Pips, most_pips }
-import ./judge
+import ./judge { exposed_pips, is_gap, is_outside }
 import ./orientation { Orientation, orientations }
 import ./side { Side }
 
@@ -20,12 +20,35 @@ pub fn Need.allows(self, pips: Pips) -> Bool {
 }
 
 pub fn Need.choices(self) -> List<Pips> {
+  claim every pips: Pips { result.has(pips) == @allows(pips) }
+
   List.filled_by(most_pips + 1, pips => Pips(pips)).filter(pips => @allows(pips))
+}
+
+// The rule for one face, as the README gives it. The face agrees with any die that it touches. And
+// if it's in a wall, that's neither over its total, nor out of reach with nines in the other gaps.
+pub spec fn face_fits(board: Board, slot: Int, side: Side, pips: Int) -> Bool {
+  cells = board.puzzle.shape.cells
+  slots = range_list(0, board.size())
+  total = pips + slots.sum(it => if it == slot { 0 } else { exposed_pips(board, it, side) })
+  other_gaps = slots.count(it => it != slot and is_gap(board, it, side))
+  0 <= slot < board.size()
+    and (every other in 0..board.size() {
+      if cells[slot].touches(side, cells[other])
+          and board.slot_shows(other, side.opposite()) is some(touched) {
+        pips == touched
+      }
+    })
+    and if is_outside(board, slot, side) {
+      total <= board.puzzle.target(side) <= total + 9 * other_gaps
+    }
 }
 
 // This goes by the other slots, so it's the same whether or not this one has a die.
 pub fn need(board: Board, slot: Int, side: Side) -> Need {
   require 0 <= slot < board.size()
+  claim every pips: Pips { result.allows(pips) == face_fits(board, slot, side, pips) }
+  claim (result is :between(_, _)) == is_outside(board, slot, side)
 
   if board.puzzle.shape.neighbor(slot, side) is some(other) {
     return :exactly(board.slot_shows(other, side.opposite()) else return :anything)
@@ -46,7 +69,7 @@ pub spec fn suits(board: Board, slot: Int, die: Int, pose: Orientation) -> Bool 
     and 0 <= die < board.size()
     and not board.occupants.has(die)
     and every side: Side {
-      need(board, slot, side).allows(board.puzzle.dice[die].shows(pose, side))
+      face_fits(board, slot, side, board.puzzle.dice[die].shows(pose, side))
     }
 }
 
