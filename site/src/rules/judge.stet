@@ -16,6 +16,8 @@ pub type Standing = unfinished | met | over | short
 
 pub fn Wall.standing(self) -> Standing {
   claim (result == :met) == (@gaps == 0 and @total == @target)
+  claim (result == :over) == (@total > @target)
+  claim (result == :short) == (@total <= @target and @total + 9 * @gaps < @target)
 
   if @total > @target { return :over }
   if @total + @gaps * most_pips < @target { return :short }
@@ -56,7 +58,11 @@ pub fn wall(board: Board, side: Side) -> Wall {
   Wall { side, target: board.puzzle.target(side), total, gaps }
 }
 
-pub fn walls(board: Board) -> List<Wall> { Side.all.map(side => wall(board, side)) }
+pub fn walls(board: Board) -> List<Wall> {
+  claim result.size == 6 and every side: Side { result[Int(side)] == wall(board, side) }
+
+  Side.all.map(side => wall(board, side))
+}
 
 // Where two dice touch. The `other` slot is on that `side` of the first.
 pub data Seam { slot: Int, side: Side, other: Int, pips: Pips, other_pips: Pips }
@@ -70,8 +76,32 @@ pub fn Seam.joins(self, slot: Int, side: Side) -> Bool {
   (@slot == slot and @side == side) or (@other == slot and @side == side.opposite())
 }
 
+// Whether two dice do touch there, and show those pips to each other.
+pub spec fn is_real(board: Board, seam: Seam) -> Bool {
+  cells = board.puzzle.shape.cells
+  0 <= seam.slot < cells.size
+    and 0 <= seam.other < cells.size
+    and cells[seam.slot].touches(seam.side, cells[seam.other])
+    and board.slot_shows(seam.slot, seam.side) == seam.pips
+    and board.slot_shows(seam.other, seam.side.opposite()) == seam.other_pips
+}
+
+// The same two faces, from the other die.
+pub spec fn Seam.flipped(self) -> Seam {
+  Seam { slot: @other, side: @side.opposite(), other: @slot, pips: @other_pips, other_pips: @pips }
+}
+
+// How often a list has a pair of faces, from either die.
+pub spec fn mentions(seams: [Seam], seam: Seam) -> Int {
+  seams.count(it => it == seam) + seams.count(it => it == seam.flipped())
+}
+
 fn seam_at(board: Board, slot: Int, side: Side) -> Seam? {
   require 0 <= slot < board.size()
+  claim every seam: Seam {
+    (result == seam) == (is_real(board, seam) and seam.slot == slot and seam.side == side)
+  }
+
   claim (result?.agrees() else true)
     == every other in 0..board.size() { is_peaceful(board, slot, side, other) }
 
@@ -107,13 +137,21 @@ const leading_sides: [Side; 3] = [:top, :south, :east]
 // Each pair of touching faces, once.
 pub fn seams(board: Board) -> List<Seam> {
   claim result.all(seam => seam.agrees()) == all_faces_agree(board)
+  claim every seam: Seam { mentions(result, seam) == Int(is_real(board, seam)) }
 
   var found = List<Seam>()
   for slot in 0..board.size() {
     invariant found.all(seam => seam.agrees())
       == every done in 0..slot { leads_peacefully(board, done) }
+    invariant every seam: Seam {
+      found.count(it => it == seam) == Int(is_leading(board, seam) and seam.slot < slot)
+    }
 
     found.append(seams_from(board, slot))
+  }
+
+  prove every seam: Seam { mentions(found, seam) == Int(is_real(board, seam)) } by {
+    leads_one_way(board, seam)
   }
 
   found
@@ -127,15 +165,30 @@ spec fn leads_peacefully(board: Board, slot: Int) -> Bool {
   }
 }
 
+spec fn is_leading(board: Board, seam: Seam) -> Bool {
+  is_real(board, seam) and seam.side is :top | :south | :east
+}
+
+proof fn leads_one_way(board: Board, seam: Seam) {
+  claim Int(is_leading(board, seam)) + Int(is_leading(board, seam.flipped()))
+    == Int(is_real(board, seam))
+}
+
 fn seams_from(board: Board, slot: Int) -> List<Seam> {
   require 0 <= slot < board.size()
   claim result.all(seam => seam.agrees()) == leads_peacefully(board, slot)
+  claim every seam: Seam {
+    result.count(it => it == seam) == Int(is_leading(board, seam) and seam.slot == slot)
+  }
 
   leading_sides.filter_map(side => seam_at(board, slot, side))
 }
 
 pub fn disagreements(board: Board) -> List<Seam> {
   claim result.is_empty() == all_faces_agree(board)
+  claim every seam: Seam {
+    mentions(result, seam) == Int(is_real(board, seam) and seam.pips != seam.other_pips)
+  }
 
   seams(board).filter(seam => not seam.agrees())
 }
