@@ -1,6 +1,8 @@
 import ../rules/die { Die }
 import ../rules/samples { step_of, step_with }
 import ../rules/puzzle { Puzzle }
+import ./dealer
+import ./levels { Level }
 
 test "the tightest slot is one that touches a die" {
   expect tightest_slot(step_with([1]))?.slot == 0
@@ -23,4 +25,15 @@ test "a board with two ways to finish isn't fair" {
   for slot in 0..2 { board.place(slot, slot) }
   expect tightest_slot(board)?.fits.size == 2
   expect not is_fair(board, 99)
+}
+
+test "a search that runs out of moves calls no board fair, though it has found a solution" {
+  level = each(Level.all)
+  start = dealer.deal(level, each(1..=3)).start
+  expect is_fair(start, level.wrong_moves)
+
+  var whole = Search { moves_left: 99 }, board = copy start
+  whole.explore(edit board)
+  wrong_moves = 99 - whole.moves_left - start.empty_slots().size
+  expect is_fair(start, wrong_moves) and not is_fair(start, wrong_moves - 1)
 }

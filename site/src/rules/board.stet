@@ -82,6 +82,16 @@ spec fn Board.keeps_givens(self, earlier: Board) -> Bool {
     }
 }
 
+// Whether this board has all the dice that `earlier` has placed, in the same slots and
+// orientations.
+pub spec fn Board.continues(self, earlier: Board) -> Bool {
+  identical(@puzzle, earlier.puzzle) and every slot in 0..earlier.size() {
+    if earlier.occupants[slot] is some(die) {
+      @occupants[slot] == die and @poses[die] == earlier.poses[die]
+    }
+  }
+}
+
 // Sets a die in a slot, from the tray or from another slot. A die that was there goes to the tray.
 pub fn Board.place(edit self, die: Int, slot: Int) -> ignorable Bool {
   claim result == (old @can_move(die) and old @can_change(slot))

@@ -2,38 +2,38 @@
 import ./board { Board }
 import ./die { most_pips }
 import ./fit
-import ./judge { exposed_pips, is_gap, is_outside }
+import ./judge { exposed_pips, is_gap, solves }
 import ./side { Side }
-
-// Whether `finished` has all the dice that `board` has placed, in the same slots and orientations.
-spec fn continues(finished: Board, board: Board) -> Bool {
-  identical(finished.puzzle, board.puzzle) and every slot in 0..board.size() {
-    if board.occupants[slot] is some(die) {
-      finished.occupants[slot] == die and finished.poses[die] == board.poses[die]
-    }
-  }
-}
 
 // If there's any way to solve the puzzle by adding dice to a board, none of its slots is hopeless.
 pub proof fn never_cries_wolf(board: Board, finished: Board, slot: Int) {
-  require continues(finished, board) and judge.keeps_the_rules(finished)
+  require solves(finished, board)
   claim not fit.is_hopeless(board, slot)
 
   if 0 <= slot < board.size()
       and board.occupants[slot] is none
       and finished.occupants[slot] is some(die) {
-    prove every side: Side {
-      fit.face_fits(board, slot, side, finished.die_shows(die, side))
-    } by {
-      meets_need(board, finished, slot, die, side)
-    }
+    solution_suits(board, finished, slot, die)
+  }
+}
 
-    prove fit.suits(board, slot, die, finished.poses[die])
+// The die that a solution has in an empty slot is one of those that suit it.
+pub proof fn solution_suits(board: Board, finished: Board, slot: Int, die: Int) {
+  require solves(finished, board)
+  require 0 <= slot < board.size()
+    and board.occupants[slot] is none
+    and finished.occupants[slot] == die
+  claim fit.suits(board, slot, die, finished.poses[die])
+
+  prove every side: Side {
+    fit.face_fits(board, slot, side, finished.die_shows(die, side))
+  } by {
+    meets_need(board, finished, slot, die, side)
   }
 }
 
 proof fn meets_need(board: Board, finished: Board, slot: Int, die: Int, side: Side) {
-  require continues(finished, board) and judge.keeps_the_rules(finished)
+  require solves(finished, board)
   require 0 <= slot < board.size()
     and board.occupants[slot] is none
     and finished.occupants[slot] == die
@@ -49,7 +49,7 @@ proof fn meets_need(board: Board, finished: Board, slot: Int, die: Int, side: Si
 // Among the first `count` slots, what a wall gains is this slot's pips, and up to the most pips for
 // each of its other gaps.
 proof fn fills_gaps(board: Board, finished: Board, slot: Int, side: Side, count: Int) {
-  require continues(finished, board) and is_gap(board, slot, side) and 0 <= count <= board.size()
+  require finished.continues(board) and is_gap(board, slot, side) and 0 <= count <= board.size()
 
   spec slots = range_list(0, count)
   spec gained = slots.sum(it => exposed_pips(finished, it, side))

@@ -199,6 +199,11 @@ pub spec fn keeps_the_rules(board: Board) -> Bool {
     and (every side: Side { wall_total(board, side) == board.puzzle.target(side) })
 }
 
+// Whether `finished` is a way to solve the puzzle by adding dice to `board`.
+pub spec fn solves(finished: Board, board: Board) -> Bool {
+  finished.continues(board) and keeps_the_rules(finished)
+}
+
 pub fn is_solved(board: Board) -> Bool {
   claim result == keeps_the_rules(board)
 
