@@ -1,12 +1,7 @@
+import ../puzzles/dealer { step_deal }
 import ../rules/orientation { upright }
-import ../rules/samples { step_with }
 
-// The hand-made step, with its first die given.
-pub fn new_play() -> Play {
-  var start = step_with([0])
-  start.fix(0)
-  Play(Deal { start, answer: step_with([0, 1, 2]) })
-}
+pub fn new_play() -> Play { Play(step_deal()) }
 
 test "a die and a slot can be chosen in either order" {
   var die_first = new_play(), slot_first = new_play()

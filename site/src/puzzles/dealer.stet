@@ -2,7 +2,7 @@
 import random { Rng }
 import ../rules/board { Board }
 import ../rules/die { Die }
-import ../rules/judge
+import ../rules/judge { solves }
 import ../rules/orientation { Orientation, orientations, upright }
 import ../rules/puzzle { Puzzle }
 import ../rules/shape { Shape }
@@ -11,13 +11,19 @@ import ./levels { Level }
 import ./numbering
 import ./solver
 
-pub data Deal { start: Board, answer: Board }
+pub type Deal { pub readonly start: Board, pub readonly answer: Board }
+  // The start can be finished to the answer, and in no other way.
+  claim solves(@answer, @start)
+  claim every finished: Board {
+    if solves(finished, @start) { finished.continues(@answer) }
+  }
+  claim @start.has_only_givens()
 
 // After this many deals that were too hard, the next ones get another given die.
 const tries_before_easing = 30
 
 pub fn deal(level: Level, number: Int) -> Deal {
-  claim judge.keeps_the_rules(result.answer)
+  claim result.start.puzzle.dice.all(die => die.faces.sum() == 21)
 
   shape = Shape(level.plan)
   var rng = random.stream(number, level.number())
@@ -36,6 +42,8 @@ pub fn deal(level: Level, number: Int) -> Deal {
 
 // A solved board, whose dice are in no order and all had to be rolled.
 fn finished_block(shape: Shape, edit rng: Rng) -> Board? {
+  claim if result is some(board) { board.puzzle.dice.all(die => die.faces.sum() == 21) }
+
   numbered = try numbering.number_block(shape, edit rng)
   var homes = shape.slots()
   rng.shuffle(edit homes)
@@ -54,6 +62,8 @@ fn finished_block(shape: Shape, edit rng: Rng) -> Board? {
 
 // The die that looks like `wanted` once it has been rolled to `pose`.
 fn before_rolling(wanted: Die, pose: Orientation) -> Die {
+  claim result.faces.sum() == wanted.faces.sum()
+
   var die = copy wanted
   for side in Side.all {
     die.faces[Int(pose.face_toward(side))] = wanted.shows(upright, side)
@@ -93,8 +103,12 @@ fn is_supported(shape: Shape, slot: Int, built: [Int]) -> Bool {
 }
 
 fn take_apart(answer: Board, givens: [Int]) -> Board {
+  claim answer.continues(result) and result.has_only_givens()
+
   var board = Board(answer.puzzle)
   for slot in givens {
+    invariant answer.continues(board) and board.has_only_givens()
+
     die = answer.occupants[slot] else panic("a finished block has no empty slot")
     board.place(die, slot)
     board.orient(die, answer.poses[die])

@@ -1,6 +1,15 @@
 import codec
 import sha256
 import ../rules/fit
+import ../rules/model { Model }
+import ../rules/samples { step_with }
+
+// The hand-made step, with its first die given.
+pub fn step_deal() -> Deal {
+  var start = step_with([0])
+  start.fix(0)
+  Deal { start, answer: step_with([0, 1, 2]) }
+}
 
 fn check_deal(level: Level, number: Int) {
   Deal { start, answer } = deal(level, number)
@@ -45,6 +54,24 @@ fn count_solutions(take board: Board) -> Int {
 test "a deal has just one solution" {
   level = each(Level.corner, Level.step, Level.slab, Level.stairs, Level.arch, Level.cube)
   expect count_solutions(deal(level, each(1..=4)).start) == 1
+}
+
+test "on every level, the model finds the dealer's answer and no other" {
+  Deal { start, answer } = deal(each(Level.all), each(1..=5))
+  expect Model.of(start).solutions() == [Model.of(answer).block]
+}
+
+test "any deal of any level has just its answer" (level: Level, number: u32) {
+  Deal { start, answer } = deal(level, number)
+  expect Model.of(start).solutions() == [Model.of(answer).block]
+}
+
+// A level that's eased often enough has all but one of its dice given, and then it's always fair.
+test "all but one of any level's dice can be given" (level: Level, seed: u32) {
+  shape = Shape(level.plan)
+  var rng = random.new(seed)
+  expect choose_givens(shape, shape.size() - 1, edit rng).sorted()
+    == shape.slots()[..shape.size() - 1]
 }
 
 test "a number always gives the same deal, which saved games rely on" {

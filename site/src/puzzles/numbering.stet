@@ -12,6 +12,8 @@ const tries_for_a_die = 400
 
 // Returns an upright die for each slot, or none if the first dice left a later one no numbering.
 pub fn number_block(shape: Shape, edit rng: Rng) -> List<Die>? {
+  claim if result is some(dice) { dice.all(die => die.faces.sum() == 21) }
+
   var dice = List<Die>()
   for slot in 0..shape.size() {
     touched = Side.all.map(side => {

@@ -1,4 +1,5 @@
 import ../rules/die { Die }
+import ../rules/model { Model }
 import ../rules/samples { step_of, step_with }
 import ../rules/puzzle { Puzzle }
 import ./dealer
@@ -23,7 +24,7 @@ test "a board with two ways to finish isn't fair" {
   var board =
     Board(Puzzle.of(step_of(dice).shape, dice, [5, 5, 5, 6, 6, 1]) else panic("they differ"))
   for slot in 0..2 { board.place(slot, slot) }
-  expect tightest_slot(board)?.fits.size == 2
+  expect tightest_slot(board)?.fits.size == 2 and Model.of(board).solutions().size == 2
   expect not is_fair(board, 99)
 }
 

@@ -92,6 +92,11 @@ pub spec fn Board.continues(self, earlier: Board) -> Bool {
   }
 }
 
+// Whether the given dice are the only ones in the block.
+pub spec fn Board.has_only_givens(self) -> Bool {
+  every slot in 0..@size() { @is_fixed[slot] == (@occupants[slot] is not none) }
+}
+
 // Sets a die in a slot, from the tray or from another slot. A die that was there goes to the tray.
 pub fn Board.place(edit self, die: Int, slot: Int) -> ignorable Bool {
   claim result == (old @can_move(die) and old @can_change(slot))
