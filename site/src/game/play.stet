@@ -3,6 +3,7 @@ import extra/undo { History }
 import ../puzzles/dealer { Deal }
 import ../rules/board { Board }
 import ../rules/judge
+import ../rules/placing { Placing, placings_of, set_up }
 import ../rules/side { Side }
 import ./hint { Hint }
 
@@ -15,13 +16,20 @@ pub type Play {
   pub readonly focus: Focus = :nothing,
   pub readonly hints_used: Size = 0,
   pub readonly hint: Hint? = none,  // What a hint has just done, until the player goes on.
-  pub readonly history: History<(Board, Focus)> = History.new(),
+  pub readonly history: History<(List<Placing>, Focus)> = History.new(),
 }
+  // The given dice never move.
+  claim @board.keeps_givens(@deal.start)
+  // No move changes the puzzle or forgives a hint, and only a hint counts as one.
+  claim every method {
+    identical(@deal, old @deal) and @hints_used >= old @hints_used
+  }
+  claim every method except [take_hint] { @hints_used == old @hints_used }
 
 pub fn Play.new(take deal: Deal) -> Play { Play { board: deal.start, deal } }
 
-pub fn Play.resumed(take deal: Deal, take board: Board, hints_used: Size) -> Play {
-  Play { deal, board, hints_used }
+pub fn Play.resumed(take deal: Deal, placings: [Placing], hints_used: Size) -> Play {
+  Play { board: set_up(deal.start, placings), deal, hints_used }
 }
 
 // The die that's in the hand or in the chosen slot.
@@ -98,23 +106,27 @@ pub fn Play.take_hint(edit self) {
 }
 
 pub fn Play.undo(edit self) {
-  var state = (copy @board, copy @focus)
-  if @history.undo(edit state) { @show(state.0, state.1) }
+  var state = (placings_of(@board), copy @focus)
+  if @history.undo(edit state) { @show(set_up(@deal.start, state.0), state.1) }
 }
 
 pub fn Play.redo(edit self) {
-  var state = (copy @board, copy @focus)
-  if @history.redo(edit state) { @show(state.0, state.1) }
+  var state = (placings_of(@board), copy @focus)
+  if @history.redo(edit state) { @show(set_up(@deal.start, state.0), state.1) }
 }
 
 fn Play.move_to(edit self, take next: Board, take focus: Focus) {
-  if next != @board { @history.record((@board, @focus)) }
+  proved require next.keeps_givens(@deal.start)
+
+  if next != @board { @history.record((placings_of(@board), @focus)) }
 
   // The last move lets go of its die, so that one key too many can't spoil the finished block.
   @show(next, if judge.is_solved(next) { :nothing } else { focus })
 }
 
 fn Play.show(edit self, take board: Board, take focus: Focus) {
+  proved require board.keeps_givens(@deal.start)
+
   @board = board
   @choose(focus)
 }

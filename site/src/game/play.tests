@@ -1,4 +1,5 @@
 import ../puzzles/dealer { step_deal }
+import ../puzzles/levels { Level }
 import ../rules/orientation { upright }
 
 pub fn new_play() -> Play { Play(step_deal()) }
@@ -79,9 +80,9 @@ test "starting over can be undone, and doesn't forgive a hint" {
   expect play.board == hinted
 }
 
-type Index = Int where 0 <= it < 6
+pub type Index = Int where 0 <= it < 27
 
-type Step =
+pub type Step =
   | die(Index)
   | slot(Index)
   | drop(Index, Index)
@@ -92,17 +93,18 @@ type Step =
   | hint
   | start_over
 
-fn Play.take_step(edit self, step: Step) {
+pub fn take_step(edit play: Play, step: Step) {
+  size = play.board.size()
   match step {
-    :die(die) => if @board.tray().has(die) { @choose_die(die) }
-    :slot(slot) => @choose_slot(slot)
-    :drop(die, slot) => @place(die, slot)
-    :roll(axis) => @roll(axis)
-    :take_out => @take_out()
-    :undo => @undo()
-    :redo => @redo()
-    :hint => @take_hint()
-    :start_over => @start_over()
+    :die(die) => if play.board.tray().has(die % size) { play.choose_die(die % size) }
+    :slot(slot) => play.choose_slot(slot % size)
+    :drop(die, slot) => play.place(die % size, slot % size)
+    :roll(axis) => play.roll(axis)
+    :take_out => play.take_out()
+    :undo => play.undo()
+    :redo => play.redo()
+    :hint => play.take_hint()
+    :start_over => play.start_over()
   }
 }
 
@@ -113,10 +115,34 @@ test "whatever the player has done, two hints for each loose die finish the bloc
 ) {
   var play = Play(stairs)
   for step in steps {
-    play.take_step(step)
+    take_step(edit play, step)
     if play.focus is :hand(die) { expect play.board.tray().has(die) }
   }
 
   for _ in 0..2 * stairs.start.tray().size { play.take_hint() }
   expect judge.is_solved(play.board)
+}
+
+test "on any level, undo and redo agree with a plain list of the boards so far" (
+  level: Level,
+  steps: List<Step>,
+) {
+  var play = Play(dealer.deal(level, 1))
+  var boards: List<Board> = [play.board], at = 0
+  for step in steps {
+    take_step(edit play, step)
+    match step {
+      :undo => at = max(at - 1, 0)
+      :redo => at = min(at + 1, boards.size - 1)
+      else => if play.board != boards[at] {
+        at += 1
+        boards.truncate(at)
+        boards.push(play.board)
+      }
+    }
+
+    expect play.board == boards[at]
+    expect (play.history.can_undo(), play.history.can_redo()) == (at > 0, at < boards.size - 1)
+    if play.focus is :hand(die) { expect play.board.tray().has(die) }
+  }
 }

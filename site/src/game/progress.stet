@@ -3,7 +3,7 @@ import json { Json }
 import ../puzzles/dealer
 import ../puzzles/levels { Level }
 import ../rules/judge
-import ../rules/orientation { Orientation }
+import ../rules/placing { Placing, placings_of }
 import ./play { Play }
 
 pub data Progress { level: Level = :corner, levels: Map<Level, Record> = Map() }
@@ -12,9 +12,7 @@ pub Progress is Json
 // A level's latest game, and the best that the player has ever done there.
 pub data Record { game: SavedGame = SavedGame {}, medal: Medal = :unearned }
 
-pub data SavedGame { deal: u32 = 1, dice: List<SavedDie> = [], hints_used: u32 = 0 }
-
-pub data SavedDie { slot: Int?, pose: Orientation }
+pub data SavedGame { deal: u32 = 1, dice: List<Placing> = [], hints_used: u32 = 0 }
 
 // They're in order of merit.
 pub table Medal | label: Str {
@@ -41,25 +39,23 @@ pub fn Progress.keep(edit self, level: Level, game: SavedGame, medal: Medal) {
 }
 
 pub fn SavedGame.of(play: Play, deal: u32) -> SavedGame {
-  board = play.board
   SavedGame {
     deal,
-    dice: List.filled_by(board.size(), die => SavedDie {
-      slot: board.slot_of(die),
-      pose: board.poses[die],
-    }),
+    dice: placings_of(play.board),
     hints_used: u32.of(play.hints_used) else u32.max_value(),
   }
 }
 
-// The saved dice are set by ordinary moves, so a damaged save can't make an impossible board.
 pub fn SavedGame.resume(self, level: Level) -> Play {
-  dealt = dealer.deal(level, @deal)
-  var board = copy dealt.start
-  for die, saved in @dice {
-    board.orient(die, saved.pose)
-    if saved.slot is some(slot) { board.place(die, slot) }
-  }
+  Play.resumed(dealer.deal(level, @deal), @dice, @hints_used)
+}
 
-  Play.resumed(dealt, board, @hints_used)
+// A game that's saved and resumed has the same deal, with every die as it was, and its hints.
+pub proof fn comes_back(play: Play, level: Level, number: u32) {
+  require identical(play.deal, dealer.deal(level, number))
+  claim if SavedGame.of(play, number).resume(level) returns back {
+    back.deal == play.deal
+      and back.board == play.board
+      and back.hints_used == min(play.hints_used, u32.max_value())
+  }
 }

@@ -1,4 +1,6 @@
+import ../rules/orientation { Orientation }
 import ../rules/side { Side }
+import ./play { Step, take_step }
 
 test "a game comes back as it was saved" {
   var play = SavedGame { deal: 7 }.resume(:slab)
@@ -13,7 +15,32 @@ test "a game comes back as it was saved" {
   expect back.board == play.board and back.hints_used == 1
 }
 
-test "no save can move a given die" (dice: List<SavedDie>) {
+test "any game on any level comes back through JSON" (level: Level, steps: List<Step>) {
+  var play = SavedGame { deal: 2 }.resume(level), progress = Progress {}
+  for step in steps { take_step(edit play, step) }
+  progress.keep(level, SavedGame.of(play, 2), :unearned)
+  saved = json.decode<Progress>(json.encode(progress))
+  back = saved.record(saved.level).game.resume(saved.level)
+  expect back.board == play.board and back.hints_used == play.hints_used
+}
+
+test "a save from the first version is still read" {
+  dice = [
+    `{"slot":0,"pose":{"top":"west","south":"top"}}`,
+    `{"slot":1,"pose":{"top":"south","south":"top"}}`,
+    `{"pose":{"top":"north","south":"top"}}`,
+    `{"pose":{"top":"top","south":"south"}}`,
+  ]
+  game = `{"deal":7,"dice":[` + dice.join(",") + `],"hints_used":1}`
+  text = `{"level":"slab","levels":[["slab",{"game":` + game + `,"medal":"silver"}]]}`
+  record = json.decode<Progress>(text).record(:slab)
+  play = record.game.resume(:slab)
+  expect record.medal == :silver and play.hints_used == 1
+  expect play.board.occupants == [0, 1, none, none]
+  expect play.board.poses[2] == Orientation { top: :north, south: :top }
+}
+
+test "no save can move a given die" (dice: List<Placing>) {
   play = SavedGame { dice }.resume(:step)
   for side in Side.all {
     expect play.board.slot_shows(0, side) == play.deal.start.slot_shows(0, side)

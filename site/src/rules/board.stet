@@ -72,7 +72,7 @@ pub fn Board.slot_shows(self, slot: Int, side: Side) -> Pips? {
 }
 
 // Whether this board has the same puzzle as an earlier one, with the given dice just as they were.
-spec fn Board.keeps_givens(self, earlier: Board) -> Bool {
+pub spec fn Board.keeps_givens(self, earlier: Board) -> Bool {
   identical(@puzzle, earlier.puzzle)
     and @is_fixed == earlier.is_fixed
     and every slot in 0..@size() {
