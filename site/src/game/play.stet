@@ -97,6 +97,22 @@ pub fn Play.take_out(edit self) {
 pub fn Play.start_over(edit self) { @move_to(copy @deal.start, :nothing) }
 
 pub fn Play.take_hint(edit self) {
+  spec was_solved = judge.keeps_the_rules(old @board)
+  claim if was_solved { identical(self, old self) } else { @hints_used == old @hints_used + 1 }
+  claim if not was_solved {
+    @hint is some(given)
+      and hint.is_sound(given, old @board, @deal.answer)
+      and hint.is_one_move_nearer(@board, old @board, @deal.answer, given.slot())
+  }
+
+  // A hint never undoes any work that could have led to a solution.
+  claim every finished: Board {
+    if judge.solves(finished, old @board) {
+      @board.continues(old @board) and finished.continues(@board)
+    }
+  }
+
+  proof dealer.only_the_answer_is_solved(@deal, @board)
   given = hint.for_board(@board, @deal.answer) else return
   var next = copy @board
   given.apply(edit next)

@@ -22,6 +22,9 @@ pub table Medal | label: Str {
 }
 
 pub fn medal_for(play: Play) -> Medal {
+  claim (result == :gold) == (judge.keeps_the_rules(play.board) and play.hints_used == 0)
+  claim (result == :silver) == (judge.keeps_the_rules(play.board) and play.hints_used > 0)
+
   if not judge.is_solved(play.board) { return :unearned }
   if play.hints_used == 0 { :gold } else { :silver }
 }
@@ -32,6 +35,7 @@ pub fn Progress.keep(edit self, level: Level, game: SavedGame, medal: Medal) {
   // No medal is ever lost, and no other level is touched.
   claim Int(@record(level).medal) == max(Int(medal), Int(old @record(level).medal))
   claim every other: Level { other == level or @record(other) == old @record(other) }
+  claim @record(level).game == game and @level == level
 
   earlier = @record(level).medal
   @levels[level] = Record { game, medal: if Int(medal) > Int(earlier) { medal } else { earlier } }

@@ -19,6 +19,16 @@ pub type Deal { pub readonly start: Board, pub readonly answer: Board }
   }
   claim @start.has_only_givens()
 
+// So a hint, which goes by the answer, runs out just when the judge calls the block solved.
+pub proof fn only_the_answer_is_solved(dealt: Deal, board: Board) {
+  require board.keeps_givens(dealt.start)
+  claim judge.keeps_the_rules(board) == (dealt.answer.continues(board) and board.is_full())
+
+  prove board.continues(dealt.start)
+
+  if dealt.answer.continues(board) and board.is_full() { judge.judges_alike(dealt.answer, board) }
+}
+
 // After this many deals that were too hard, the next ones get another given die.
 const tries_before_easing = 30
 

@@ -8,7 +8,7 @@ pub data Choice { slot: Int, fits: List<Fit> }
 
 // The empty slot that the fewest of the remaining dice and orientations suit.
 pub fn tightest_slot(board: Board) -> Choice? {
-  claim (result is none) == every slot in 0..board.size() { board.occupants[slot] is not none }
+  claim (result is none) == board.is_full()
   claim if result is some(choice) {
     0 <= choice.slot < board.size()
       and board.occupants[choice.slot] is none

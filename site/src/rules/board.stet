@@ -92,6 +92,10 @@ pub spec fn Board.continues(self, earlier: Board) -> Bool {
   }
 }
 
+pub spec fn Board.is_full(self) -> Bool {
+  every slot in 0..@size() { @occupants[slot] is not none }
+}
+
 // Whether the given dice are the only ones in the block.
 pub spec fn Board.has_only_givens(self) -> Bool {
   every slot in 0..@size() { @is_fixed[slot] == (@occupants[slot] is not none) }

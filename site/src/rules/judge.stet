@@ -204,6 +204,34 @@ pub spec fn solves(finished: Board, board: Board) -> Bool {
   finished.continues(board) and keeps_the_rules(finished)
 }
 
+// A full board that has the same dice as a solved one, lying the same way, is solved too.
+pub proof fn judges_alike(finished: Board, board: Board) {
+  require solves(finished, board) and board.is_full()
+  claim keeps_the_rules(board)
+
+  prove every slot in 0..board.size() {
+    every side: Side {
+      board.slot_shows(slot, side) == finished.slot_shows(slot, side)
+    }
+  }
+
+  prove every slot in 0..board.size() {
+    every side: Side {
+      every other in 0..board.size() {
+        is_peaceful(board, slot, side, other) == is_peaceful(finished, slot, side, other)
+      }
+    }
+  }
+
+  prove every side: Side { wall_total(board, side) == wall_total(finished, side) } by {
+    sum_same(
+      range_list(0, board.size()),
+      slot => exposed_pips(board, slot, side),
+      slot => exposed_pips(finished, slot, side),
+    )
+  }
+}
+
 pub fn is_solved(board: Board) -> Bool {
   claim result == keeps_the_rules(board)
 
