@@ -78,6 +78,13 @@ pub fn Play.place(edit self, die: Int, slot: Int) {
 
 // Gives the chosen die a quarter turn, counterclockwise as seen from `axis`.
 pub fn Play.roll(edit self, axis: Side) {
+  claim @board.occupants == old @board.occupants
+  claim every die in 0..@board.size() {
+    pose = (old @board).poses[die]
+    is_rolled = old @chosen_die() == die and (old @board).can_move(die)
+    @board.poses[die] == if is_rolled { pose.rolled(axis) } else { pose }
+  }
+
   die = @chosen_die() else return
   var next = copy @board
   next.orient(die, next.poses[die].rolled(axis))

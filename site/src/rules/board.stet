@@ -52,6 +52,10 @@ pub fn Board.tray(self) -> List<Int> {
 }
 
 pub fn Board.can_move(self, die: Int) -> Bool {
+  claim result
+    == (0 <= die < @size()
+      and every slot in 0..@size() { not (@is_fixed[slot] and @occupants[slot] == die) })
+
   0 <= die < @size() and not (@slot_of(die) is some(slot) and @is_fixed[slot])
 }
 
