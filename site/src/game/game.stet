@@ -84,7 +84,8 @@ fn resume(game: SavedGame) {
 
 fn save() {
   (current, game, medal) = (@level, SavedGame.of(@play, @deal_number), medal_for(@play))
-  @saved.change(it => it.keep(current, game, medal))
+  known = copy @saved.value.record(current).game
+  @saved.change(it => it.keep_unless_overtaken(current, known, game, medal))
 }
 
 // If another tab has played this level, its moves come here, or the next save would erase them.

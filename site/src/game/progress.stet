@@ -42,6 +42,29 @@ pub fn Progress.keep(edit self, level: Level, game: SavedGame, medal: Medal) {
   @level = level
 }
 
+// `known` is the level's game as this tab last heard of it. If another tab has played on since
+// then, its game stands, or its moves would be lost and its hints forgiven.
+pub fn Progress.keep_unless_overtaken(
+  edit self,
+  level: Level,
+  known: SavedGame,
+  game: SavedGame,
+  medal: Medal,
+) {
+  spec is_overtaken = (old @levels).get(level) is some(record) and record.game != known
+  claim if is_overtaken { @record(level) == old @record(level) } else {
+    @record(level).game == game
+      and Int(@record(level).medal) == max(Int(medal), Int(old @record(level).medal))
+  }
+  claim every other: Level { other == level or @record(other) == old @record(other) }
+
+  if @levels.get(level) is some(latest) and latest.game != known {
+    @level = level
+  } else {
+    @keep(level, game, medal)
+  }
+}
+
 pub fn SavedGame.of(play: Play, deal: u32) -> SavedGame {
   SavedGame {
     deal,

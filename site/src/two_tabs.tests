@@ -1,0 +1,81 @@
+// Tabs share one save, so these check that none of them loses another's moves, hints or stars.
+import json
+import test_tabs { BrowserTab, css, open_tab }
+import ./driver { click_all, go_to, state_of, tray }
+import ./game/progress { Progress, SavedGame }
+import ./puzzles/levels { Level }
+
+with test_tabs
+
+// Another tab takes a hint on the slab's second deal, and this one doesn't hear of it, as when it's
+// frozen or the news is still on its way.
+fn miss_a_hint(tab: BrowserTab) -> SavedGame {
+  var play = SavedGame { deal: 2 }.resume(:slab), saved = Progress {}
+  play.take_hint()
+  saved.keep(:slab, SavedGame.of(play, 2), :unearned)
+  tab.store(:local, "block-of-dice", json.encode(saved), is_heard: false)
+  saved.record(:slab).game
+}
+
+fn stored(tab: BrowserTab) -> Progress {
+  json.decode<Progress>(tab.stored(:local, "block-of-dice") else "")
+}
+
+test "a tab that has missed another's moves takes them up, and doesn't save over them" {
+  is_there_already = each(true, false)
+  tab = open_tab("/")
+  if is_there_already { go_to(tab, :slab) }
+  newer = miss_a_hint(tab)
+  if is_there_already { click_all(tab, ["Die 4", "Roll up"]) } else { go_to(tab, :slab) }
+  expect stored(tab).record(:slab).game == newer and stored(tab).level == :slab
+
+  click_all(tab, ["Hint", "Hint"])
+  expect tab.texts(css(".victory hgroup")) == ["Slab built With 3 hints."]
+  expect stored(tab).record(:slab).medal == :silver
+}
+
+test "a move is still saved if the save was cleared without the tab's hearing of it" {
+  tab = open_tab("/")
+  click_all(tab, ["Die 2", "Layer 2, B2", "Roll up"])
+  tab.store(:local, "block-of-dice", none, is_heard: false)
+  tab.click("Roll left")
+  expect stored(tab).record(:corner).medal == :gold
+}
+
+test "a hint isn't forgiven by undoing it, and then reloading or going on in another tab" {
+  set_time_limit(2m)
+  first = open_tab("/")
+  go_to(first, :step)
+  second = open_tab("/")
+  click_all(first, ["Hint", each("Undo", "Start over")])
+  first.reload()
+  tab = if each(true, false) { first } else { second }
+  expect tray(tab).size == 2
+  click_all(tab, ["Hint", "Hint"])
+  expect tab.texts(css(".victory hgroup")) == ["Step built With 3 hints."]
+}
+
+test "tabs that take turns on two levels keep every hint and both stars" {
+  set_time_limit(2m)
+  tabs = [open_tab("/"), open_tab("/"), open_tab("/")]
+  for at, level in [Level.slab, Level.step, Level.slab] { go_to(tabs[at], level) }
+  for at in [0, 1, 2, 1, 0] { tabs[at].click("Hint") }
+  expect tabs.flat_map(tab => tab.texts(css(".victory hgroup")))
+    == ["Slab built With 3 hints.", "Step built With 2 hints.", "Slab built With 3 hints."]
+
+  tabs[2].click("Again with new dice")
+  expect tray(tabs[0]).size == 3 and tray(tabs[0]) == tray(tabs[2])
+  tabs[1].click(css("button.level"))
+  expect ["Step", "Slab"].all(level => state_of(tabs[1], level) == "Built with hints")
+}
+
+test "with no room to save, a hint is still counted after a visit to another level" {
+  tab = open_tab("/")
+  go_to(tab, :step)
+  tab.set_storage_full(true)
+  tab.click("Hint")
+  go_to(tab, :corner)
+  go_to(tab, :step)
+  tab.click("Hint")
+  expect tab.texts(css(".victory hgroup")) == ["Step built With 2 hints."]
+}
