@@ -32,3 +32,14 @@ test "keys don't reach the game while the help is open" {
   for key in ["up", "h", "escape"] { tab.press(key) }
   expect not tab.is_visible(role(:dialog)) and net(tab) == [1, 4, 1, 8, 0, 7]
 }
+
+test "the keys redo a move, explode the block and walk round it" {
+  tab = open_tab("/")
+  tab.click("Die 2")
+  for key in ["up", "ctrl+z", "ctrl+shift+z", "x"] { tab.press(key) }
+  expect net(tab) == [8, 1, 1, 4, 0, 7] and tab.is_visible("Close up")
+  for (key, front) in [("d", "East"), ("a", "South"), ("a", "West")] {
+    tab.press(key)
+    expect tab.texts(css(".net .name"))[2] == front
+  }
+}

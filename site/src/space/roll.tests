@@ -20,3 +20,11 @@ test "facing a wall shows it, after at most half a turn" (yaw: i16, wall: Side) 
   expect Camera(to, Point {}, 1.0).nearness(toward(wall)) > 0.7
   expect (to.yaw - from.yaw).abs() < 3.15
 }
+
+test roll_for_swipe {
+  29.0, -29.0  => none
+  30.0, 20.0   => :right
+  -40.0, 35.0  => :left
+  10.0, 30.0   => :down
+  -35.0, -40.0 => :up
+}
