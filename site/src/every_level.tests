@@ -1,14 +1,16 @@
 // Opens the page on games of every size, and compares what it shows with the model of the rules.
 import json
 import test_tabs { BrowserTab, css, open_blank_tab, wait }
-import ./driver { block, face_point, is_painted, needs, net, state_of, status, tray }
+import ./driver {
+  block, click_all, click_block, face_point, is_painted, needs, net, state_of, status, tray,
+}
 import ./game/progress { Progress, SavedGame }
 import ./puzzles/dealer
 import ./puzzles/levels { Level }
 import ./puzzles/muddles { telling_muddles }
 import ./rules/board { Board }
 import ./rules/model { Model }
-import ./rules/placing { placings_of }
+import ./rules/placing { placings_of, set_up }
 import ./rules/side { Side }
 import ./space/camera { Angle }
 import ./space/layout { Layout }
@@ -145,6 +147,27 @@ test "a hint for each loose die builds any level, for a silver star" {
   expect tab.texts(css(".walls .remark")) == List.filled(6, "✓ done")
 }
 
+test "a full block isn't built while one die is turned, and rolling that back earns a gold star" {
+  set_time_limit(2m)
+  level = each(Level.all)
+  dealt = dealer.deal(level, 1)
+  slot = dealt.start.size() - 1
+  die = dealt.answer.occupants[slot] else panic("the answer is full")
+  var board = set_up(dealt.start, placings_of(dealt.answer))
+  board.orient(die, board.poses[die].rolled(:top).rolled(:top))
+  tab = open_game(level, board)
+  click_all(tab, [slot_names(board)[slot], "Roll left"])
+  tab.reload()
+  board.orient(die, board.poses[die].rolled(:bottom))
+  check_page(tab, board)
+  expect tab.count(css(".victory")) == 0
+
+  click_all(tab, [slot_names(board)[slot], "Roll left"])
+  expect tab.count(css(".victory .gold")) == 1
+  tab.click(css("button.level"))
+  expect state_of(tab, level.title) == "Built without a hint"
+}
+
 test "on the largest block, the unfolded die shows each slot's faces and what they need" {
   set_time_limit(2m)
   board = telling_muddles(dealer.deal(:monolith, 1))[1]
@@ -192,6 +215,18 @@ test "the largest block is drawn with the right number on each face that can be 
       seen = middle_pips.filter(((_, color)) => is_painted(tab, middle, color)).map(it => it.0)
       expect seen == if pips % 2 == 1 { [pips] } else { [] }
     }
+  }
+}
+
+test "a click on the largest block chooses the die that's drawn there" {
+  set_time_limit(2m)
+  board = dealer.deal(:monolith, 1).answer
+  tab = open_game(:monolith, board)
+  for slot, name in slot_names(board) {
+    side =
+      [Side.top, Side.south, Side.east].first_where(it => board.puzzle.shape.is_exposed(slot, it))
+    click_block(tab, face_point(tab, :monolith, slot, side else continue))
+    expect tab.attribute(name, "aria-pressed") == "true"
   }
 }
 

@@ -1,3 +1,7 @@
+import ../puzzles/dealer
+import ../puzzles/levels { Level }
+import ../puzzles/muddles { telling_muddles }
+import ../rules/model { Model }
 import ../rules/orientation { upright }
 import ../rules/samples { step_with }
 import ../space/camera { Angle }
@@ -7,6 +11,10 @@ import ../space/vector { Point }
 fn spoiled_step(is_open: Bool, lit_wall: Side?) -> Scene {
   var board = step_with([0, 1, 2])
   board.orient(1, upright.rolled(:top))
+  scene_of(board, is_open, lit_wall)
+}
+
+fn scene_of(board: Board, is_open: Bool, lit_wall: Side?) -> Scene {
   Scene {
     board,
     seams: judge.seams(board),
@@ -34,4 +42,19 @@ test "just the faces that disagree are tinted, once the block is open" {
 
 test "a lit wall tints just the faces that count toward it" {
   expect tinted(spoiled_step(false, :east)) == [[], [:south], [:east]]
+}
+
+test "on every level, the tinted faces are those that the model says disagree" {
+  for board in telling_muddles(dealer.deal(each(Level.all), 1)) {
+    (scene, plain) = (scene_of(board, true, none), Model.of(board))
+    for slot, occupant in board.occupants {
+      die = occupant else continue
+      picture = scene.die_in(slot) else panic("the slot has a die")
+      clashes = plain.clashes(slot, plain.block[slot] else panic("the slot has a die"))
+      for side in Side.all {
+        is_tinted = picture.tints[Int(board.poses[die].face_toward(side))] is not none
+        expect is_tinted == (plain.neighbors[slot][Int(side)] is some(other) and clashes.has(other))
+      }
+    }
+  }
 }
