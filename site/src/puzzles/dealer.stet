@@ -24,8 +24,6 @@ pub proof fn only_the_answer_is_solved(dealt: Deal, board: Board) {
   require board.keeps_givens(dealt.start)
   claim judge.keeps_the_rules(board) == (dealt.answer.continues(board) and board.is_full())
 
-  prove board.continues(dealt.start)
-
   if dealt.answer.continues(board) and board.is_full() { judge.judges_alike(dealt.answer, board) }
 }
 
