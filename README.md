@@ -36,44 +36,84 @@ It's written in Stet, whose pages are experimental. It has only been tried in Ch
 - A block that's built without a hint earns a gold star, and otherwise a silver one. Undo and Start
   over don't forgive a hint, and a star is never lost.
 - The browser keeps each level's game, though not its undo history. Two tabs on one level follow
-  each other's moves.
+  each other's moves. If a tab has missed some, its own next move is dropped and it catches up.
 
 ## What's proved
 
-These are in site/src/rules, apart from the last.
+Each of these holds for a block of any shape and size.
+
+**The dice and the judge**
 
 - Every orientation is a true rotation and never a reflection. There are 24, and the list that's
-  searched has each of them once. A roll carries every face round by a quarter turn.
-- A wall's total is the sum of the pips on just the faces that have no cell beyond them.
-- Some disagreement is found whenever two touching faces differ, and never otherwise. That each is
-  listed once is only tested.
+  searched has each of them once. A roll carries every face round by a quarter turn, and turns just
+  the chosen die.
+- A wall's total is the sum of the pips on just the faces that have no cell beyond them. It's called
+  over or out of reach exactly when it is.
+- Each pair of touching faces that differ is listed once, with its two numbers, and nothing else is.
 - A block counts as solved exactly when it's full, all touching faces agree and all six totals are
   met.
-- A slot is hopeless exactly when it's empty and no remaining die, in any orientation, gives it what
-  it needs. And if the puzzle can be finished by adding dice, no slot is hopeless. That a slot's
-  needs are strict enough is only tested, against setting each die there and judging the result.
-- No die is in two slots, and placing, lifting or turning dice leaves the given ones as they were.
-- Recording a game never lowers a level's star, or changes another level's record.
+- What a slot needs of each face is just what the rule above says about fitting. A slot is hopeless
+  exactly when it's empty and no remaining die fits it in any orientation. And if the puzzle can be
+  finished by adding dice, no slot is hopeless.
 
-Two more claims hold because they're checked on every deal: that no two dice are alike, and that the
-dealer's answer keeps the rules. That "alike" covers any two dice that could be rolled to match is
-proved.
+**The deals**
+
+- Every deal's start can be finished to its answer, and in no other way. The dealer searches for a
+  second solution each time, and it's proved that the search can't miss one in a deal that it keeps.
+- Every die has 21 pips.
+
+**The game**
+
+- No die is in two slots, and the given dice stay as they were dealt. That covers every move,
+  including undo, redo, hints and starting over, and any save that's resumed, however damaged.
+- On a block that isn't solved, a hint brings one slot a move nearer to the answer, and sets no
+  other back. If the block could be finished as it stood, a hint moves no die that's in it. On a
+  solved block it does nothing.
+- Each hint adds one to the count of hints, and no other move changes that count.
+- A game's record, when it's resumed, gives the same deal, the same place and orientation for every
+  die, and the same count of hints, up to four billion.
+- A game earns gold exactly when it's solved with no hint counted, and silver when it's solved with
+  some. Recording a game never lowers a level's star or changes another level's record, and it
+  doesn't replace a game that the tab hasn't heard of.
+
+### What's checked at run time
+
+Two claims hold because the dealer checks each deal, and deals again if the check fails: that no two
+dice are alike, and that its answer keeps the rules. That "alike" covers any two dice that could be
+rolled to match is proved.
+
+### Where the proofs stop
+
+They cover a call only if it returns, and they end at site/src/game/game.stet, which holds the
+page's state. They take on trust the few lines that say which cells touch and which number a face
+has. Those are tested, as is all that follows.
 
 ## What's only tested
 
-- That a deal can be finished from its given dice, and has just one solution. The dealer searches
-  for a second one each time, and the tests compare that with brute force on the first six levels.
-- Hints, undo, saving and the wording of the advice.
-- All that's drawn, and the handlers. Page tests read back the totals, the unfolded die, the
-  warnings and pixels of the canvases, and use a mouse, a finger and the keys.
+The tests have a plain model of the rules, in site/src/rules/model.tests, with its own rolls,
+neighbors, totals and search. On all twelve levels it's compared with the judge, the fits and the
+dealer's one answer.
 
-Nothing tests how the sounds sound, or how the confetti looks.
+- That the dealer always finishes, and that a number always gives the same deal. The first 20 deals
+  of every level are pinned, and so is the last.
+- That the page shows what the rules find. On every level, the map, the totals, the tray, the
+  counts in the advice, and the canvas's warning signs and labels are compared with the model. A
+  sign or label that another may overlap is left out. The unfolded die, the pips that are drawn and
+  clicks on the canvas are tested on the first level and the largest.
+- That undo and redo bring back the right board, that each choice sets the die in the slot that was
+  meant, and which slot a hint picks first.
+- That each move is saved, that a save survives JSON and a reload, and that tabs follow each other.
+  A browser has no lock on its storage, so if two tabs save within a few milliseconds of each other,
+  one's move may be lost.
+- The wording, the rest of the drawing, and the handlers, with a mouse, a finger and the keys.
+
+Nothing tests how the sounds sound, or how the confetti and the threads between dice look.
 
 ## The code
 
 | In site/src | |
 |-|-|
-| rules/ | Dice, boards, the judge and the hopeless slots, with their claims |
+| rules/ | Dice, boards, the judge and the hopeless slots, and the model that tests them |
 | puzzles/ | The levels, and the dealer and solver that make their puzzles |
 | game/ | Moves, hints, advice and saving, and the page's state |
 | space/ | The camera, the layout, picking and animation |
@@ -81,7 +121,7 @@ Nothing tests how the sounds sound, or how the confetti looks.
 | views/ | The markup, with its styles and page tests |
 
 A saved game has only its deal's number, so a change to the dealer or to a level changes the dice in
-people's saved games.
+people's saved games. The pinned deals in puzzles/dealer.tests are there to catch that.
 
 It uses Stet's look, icons, dialogs, tooltips, shortcuts, gestures and undo. It leaves out these:
 

@@ -52,10 +52,13 @@ pub fn Progress.keep_unless_overtaken(
   medal: Medal,
 ) {
   spec is_overtaken = (old @levels).get(level) is some(record) and record.game != known
-  claim if is_overtaken { @record(level) == old @record(level) } else {
+  claim if is_overtaken {
+    @record(level) == old @record(level)
+  } else {
     @record(level).game == game
       and Int(@record(level).medal) == max(Int(medal), Int(old @record(level).medal))
   }
+
   claim every other: Level { other == level or @record(other) == old @record(other) }
 
   if @levels.get(level) is some(latest) and latest.game != known {
