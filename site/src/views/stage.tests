@@ -1,4 +1,4 @@
-import test_tabs { BrowserTab, open_tab, wait }
+import test_tabs { BrowserTab, css, open_tab, wait }
 import ../driver { block, click_block, face_point, is_painted, state_of }
 import ../puzzles/levels { Level }
 import ../rules/shape { Shape }
@@ -103,4 +103,12 @@ test "with reduced motion, the block is drawn at once as it will end up" {
   driver.solve_corner(tab)
   wait(100ms)
   expect is_painted(tab, face_point(tab, :corner, 7, :east), one)
+}
+
+test "a click on a marker at the back chooses its slot, and not one whose marker is beside it" {
+  tab = open_tab("/")
+  driver.go_to(tab, :podium)
+  marker = (face_point(tab, :podium, 0, :top) + face_point(tab, :podium, 0, :bottom)) / 2.0
+  click_block(tab, marker)
+  expect tab.texts(css(".caption")) == ["Layer 1, A1"]
 }
