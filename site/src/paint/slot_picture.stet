@@ -14,8 +14,6 @@ pub table SlotLook | color: Str    | strength: F64 {
   chosen           | "255 205 90"  | 4.0
 }
 
-const drawn_edge = marker_edge * 0.55
-
 fn front_sides(camera: Camera) -> List<Side> {
   Side.all.filter(side => camera.nearness(toward(side)) > 0.0)
 }
@@ -42,7 +40,7 @@ pub fn paint_marker(pen: Pen, camera: Camera, center: Vector, look: SlotLook) {
   pen.stroke_style = "rgb({look.color} / 0.9)"
   for side in front_sides(camera) {
     pen.begin_path()
-    trace_square(pen, camera, face_of(center, drawn_edge, side))
+    trace_square(pen, camera, face_of(center, marker_edge, side))
     pen.fill_style = "rgb(16 66 62 / 0.8)"
     pen.fill()
     pen.fill_style = "rgb({look.color} / {0.12 + 0.45 * camera.light_on(toward(side))})"

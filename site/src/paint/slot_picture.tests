@@ -36,7 +36,7 @@ test "from any angle, a click on the part of a marker that can be seen chooses i
         covers(
           camera,
           centers[it],
-          if board.occupants[it] is none { drawn_edge } else { 1.0 },
+          if board.occupants[it] is none { marker_edge } else { 1.0 },
           point,
         )
       })

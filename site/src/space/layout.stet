@@ -4,8 +4,10 @@ import ../rules/shape { Shape }
 import ./camera { Angle, Camera }
 import ./vector { Point, Vector }
 
-// The edge of the small cube that marks an empty slot.
-pub const marker_edge = 0.42
+// The edge of the small cube that marks an empty slot, and of the unseen one that takes near
+// misses.
+pub const marker_edge = 0.23
+const target_edge = 0.42
 
 // How far the table reaches beyond the block.
 const table_margin = 0.42
@@ -45,17 +47,21 @@ pub fn Layout.new(shape: Shape, angle: Angle, spacing: F64, size: Point) -> Layo
 // An empty slot is see-through apart from its marker, so what's behind it can be picked too. But
 // someone who points through one at a given die, or while placing a die, means the empty slot.
 pub fn Layout.slot_at(self, board: Board, point: Point, is_placing: Bool = false) -> Int? {
-  outermost = @nearest_hit(point, _ => 1.0)
-  solid = @nearest_hit(point, slot => if board.occupants[slot] is none { marker_edge } else { 1.0 })
-    else return outermost
+  if @nearest_hit(board, point, marker_edge) is some(seen) and board.occupants[seen] is none {
+    return seen
+  }
+
+  outermost = @nearest_hit(board, point, 1.0)
+  solid = @nearest_hit(board, point, target_edge) else return outermost
   is_passed_over = board.occupants[solid] is not none and (is_placing or board.is_fixed[solid])
   if is_passed_over { outermost } else { solid }
 }
 
-fn Layout.nearest_hit(self, point: Point, edge_of: fn(Int) -> F64) -> Int? {
+fn Layout.nearest_hit(self, board: Board, point: Point, empty_edge: F64) -> Int? {
   var nearest: Int? = none, best = -F64.infinity()
   for slot, center in @centers {
-    if @camera.hit(point, center, edge_of(slot)) is some(nearness) and nearness > best {
+    edge = if board.occupants[slot] is none { empty_edge } else { 1.0 }
+    if @camera.hit(point, center, edge) is some(nearness) and nearness > best {
       nearest = slot
       best = nearness
     }
