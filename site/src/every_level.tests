@@ -237,3 +237,19 @@ const middle_pips = [
   (7, (212, 42, 147)),
   (9, (28, 31, 38)),
 ]
+
+test "on a phone, the exploded view's labels leave the warning signs uncovered" {
+  board = telling_muddles(dealer.deal(:gatehouse, 1))[0]
+  tab = open_game(:gatehouse, board)
+  tab.resize(360, 640)
+  tab.click("Explode")
+  wait(100ms)
+  (layout, hopeless) = (layout_of(tab, board, 1.95), Model.of(board).hopeless_slots())
+  corners = [Point { y: -7.0 }, Point { x: -5.0, y: 4.0 }, Point { x: 5.0, y: 4.0 }]
+  uncovered = hopeless.filter(slot => {
+    middle = layout.camera.project(layout.centers[slot])
+    corners.all(corner => is_painted(tab, middle + corner, (255, 159, 56)))
+  })
+
+  expect hopeless.size == 3 and uncovered == hopeless
+}
