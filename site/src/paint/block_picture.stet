@@ -38,10 +38,7 @@ pub fn paint_block(pen: Pen, scene: Scene) {
 
 fn paint_labels(pen: Pen, scene: Scene) {
   pen.global_alpha = scene.motion.openness
-  for seam in scene.seams {
-    if not seam.agrees() { seam_picture.paint_label(pen, scene.layout, seam) }
-  }
-
+  for label in scene.labels() { seam_picture.paint_label(pen, scene.layout.camera, label) }
   pen.global_alpha = 1
 }
 

@@ -7,6 +7,7 @@ import ../space/layout { Layout }
 import ../space/motion { Motion }
 import ../space/vector { toward }
 import ./die_picture { DiePicture }
+import ./seam_picture { Label }
 import ./slot_picture { SlotLook }
 
 pub data Scene {
@@ -70,6 +71,13 @@ fn Scene.tint(self, slot: Int, side: Side) -> Literal? {
   if @lit_side(slot) == side { return "rgb(60 190 255 / 0.4)" }
   disagrees = @seams.any(seam => not seam.agrees() and seam.joins(slot, side))
   if disagrees and @is_open() { "rgb(255 60 70 / 0.42)" } else { none }
+}
+
+// A label for each pair of faces that disagree.
+pub fn Scene.labels(self) -> List<Label> {
+  @seams
+    .filter(seam => not seam.agrees())
+    .map(seam => Label { seam, patch: seam_picture.label_patch(@layout, seam) })
 }
 
 pub fn Scene.look(self, slot: Int) -> SlotLook {

@@ -1,10 +1,11 @@
 import ../puzzles/dealer
 import ../puzzles/levels { Level }
-import ../puzzles/muddles { telling_muddles }
+import ../puzzles/muddles { muddle, telling_muddles }
 import ../rules/model { Model }
 import ../rules/orientation { upright }
 import ../rules/samples { step_with }
 import ../space/camera { Angle }
+import ../space/patch { Patch }
 import ../space/vector { Point }
 
 // The finished step, but with its east die spun so that its north face is against the first die.
@@ -56,5 +57,53 @@ test "on every level, the tinted faces are those that the model says disagree" {
         expect is_tinted == (plain.neighbors[slot][Int(side)] is some(other) and clashes.has(other))
       }
     }
+  }
+}
+
+test "on any screen and from any angle, each disagreement has a label that's all in sight" (
+  level: Level,
+  seed: u16,
+  yaw: u8,
+  pitch: i8,
+  wider: u8,
+  taller: u8,
+) {
+  board = muddle(dealer.deal(level, 1), seed)
+  angle = Angle { yaw: 0.58 + F64(yaw) / 10.0, pitch: F64(pitch) / 102.0 }
+  check_labels(board, angle, smallest_canvas + Point { x: F64(wider), y: F64(taller) } * 3.0)
+}
+
+test "the smallest screen has room for the labels when every loose die is wrong" {
+  var board = dealer.deal(each(Level.all), 1).start
+  for slot in board.empty_slots() { board.place(board.tray()[0], slot) }
+  for yaw in 0..16 {
+    for pitch in [-1.25, 0.0, 0.5, 1.25] {
+      check_labels(board, Angle { yaw: 0.4 * F64(yaw), pitch }, smallest_canvas)
+    }
+  }
+}
+
+// This is in a window that's 320 pixels wide.
+const smallest_canvas = Point { x: 268.0, y: 210.0 }
+
+fn check_labels(board: Board, angle: Angle, canvas: Point) {
+  (plain, layout) = (Model.of(board), Layout(board.puzzle.shape, angle, 1.95, canvas))
+  scene = Scene { ..scene_of(board, true, none), layout, hopeless_slots: plain.hopeless_slots() }
+  labels = scene.labels()
+  expect labels.map(it => (it.seam.slot, it.seam.other)).sorted() == plain.disagreements()
+
+  var others = scene.hopeless_slots.map(
+    slot => slot_picture.warning_patch(layout.camera, layout.centers[slot])
+  )
+  for label in labels {
+    Patch { middle, size } = label.patch
+    expect size.x / 2.0 <= middle.x <= canvas.x - size.x / 2.0
+    expect size.y / 2.0 <= middle.y <= canvas.y - size.y / 2.0
+    for other in others {
+      (apart, needed) = (other.middle - middle, (other.size + size) / 2.0)
+      expect apart.x.abs() >= needed.x or apart.y.abs() >= needed.y
+    }
+
+    others.push(label.patch)
   }
 }

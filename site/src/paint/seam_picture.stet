@@ -3,7 +3,8 @@ import browser
 import ../rules/judge { Seam }
 import ../space/camera { Camera }
 import ../space/layout { Layout }
-import ../space/vector { Vector, toward }
+import ../space/patch { Patch }
+import ../space/vector { Point, Vector, toward }
 import ./pen { Pen, write }
 
 pub fn middle_of(layout: Layout, seam: Seam) -> Vector {
@@ -28,14 +29,20 @@ fn label_text(camera: Camera, seam: Seam) -> Text {
   if is_first { "{seam.pips} ≠ {seam.other_pips}" } else { "{seam.other_pips} ≠ {seam.pips}" }
 }
 
-pub fn paint_label(pen: Pen, layout: Layout, seam: Seam) {
-  middle = layout.camera.project(middle_of(layout, seam))
+pub data Label { seam: Seam, patch: Patch }
+
+pub fn label_patch(layout: Layout, seam: Seam) -> Patch {
+  Patch { middle: layout.camera.project(middle_of(layout, seam)), size: Point { x: 52.0, y: 24.0 } }
+}
+
+pub fn paint_label(pen: Pen, camera: Camera, label: Label) {
+  Patch { middle, size } = label.patch
   pen.begin_path()
-  pen.round_rect(middle.x - 26.0, middle.y - 12.0, 52, 24, 12)
+  pen.round_rect(middle.x - size.x / 2.0, middle.y - size.y / 2.0, size.x, size.y, size.y / 2.0)
   pen.fill_style = "#c81e32"
   pen.fill()
   pen.line_width = 1.5
   pen.stroke_style = "white"
   pen.stroke()
-  write(pen, label_text(layout.camera, seam), middle, 14.0, "white")
+  write(pen, label_text(camera, label.seam), middle, size.y * 0.6, "white")
 }

@@ -3,6 +3,7 @@ import browser
 import ../rules/side { Side }
 import ../space/camera { Camera }
 import ../space/layout { marker_edge }
+import ../space/patch { Patch }
 import ../space/vector { Point, Vector, toward }
 import ./pen { Pen, face_of, trace_square, write }
 
@@ -49,10 +50,17 @@ pub fn paint_marker(pen: Pen, camera: Camera, center: Vector, look: SlotLook) {
   }
 }
 
+fn warning_half_width(camera: Camera) -> F64 { (camera.scale * 0.17).clamp(8.0, 22.0) }
+
+pub fn warning_patch(camera: Camera, center: Vector) -> Patch {
+  size = Point { x: 2.3, y: 2.5 } * warning_half_width(camera)
+  Patch { middle: camera.project(center), size }
+}
+
 // A hopeless slot has a warning sign in place of its marker.
 pub fn paint_warning(pen: Pen, camera: Camera, center: Vector) {
   middle = camera.project(center)
-  half = (camera.scale * 0.17).clamp(8.0, 22.0)
+  half = warning_half_width(camera)
   pen.begin_path()
   pen.move_to(middle.x, middle.y - half * 1.1)
   pen.line_to(middle.x + half, middle.y + half * 0.7)

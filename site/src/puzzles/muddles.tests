@@ -10,7 +10,7 @@ import ./dealer { Deal }
 import ./levels { Level }
 
 // Each loose slot is left empty, or gets its own die, or gets a die that's turned at random.
-fn muddle(dealt: Deal, seed: Int) -> Board {
+pub fn muddle(dealt: Deal, seed: Int) -> Board {
   var rng = random.new(seed), board = copy dealt.start
   (in_ten_filled, in_ten_wrong) = (rng.between(2, 10), rng.between(0, 4))
   for slot in dealt.start.empty_slots() {
