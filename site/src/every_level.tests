@@ -5,6 +5,7 @@ import ./driver {
   block, click_all, click_block, face_point, is_painted, needs, net, state_of, status, tray,
 }
 import ./game/progress { Progress, SavedGame }
+import ./paint/scene { exploded }
 import ./puzzles/dealer
 import ./puzzles/levels { Level }
 import ./puzzles/muddles { telling_muddles }
@@ -108,11 +109,16 @@ fn check_warning_signs(tab: BrowserTab, board: Board) {
 
 fn check_labels(tab: BrowserTab, board: Board) {
   (plain, layout) = (Model.of(board), layout_of(tab, board, 1.95))
+  labels = exploded(board, layout).labels()
+  expect labels.all(it => is_painted(tab, it.patch.middle + Point { y: -9.0 }, (200, 30, 50)))
+
   var places = List<Point>(), marked = List<Int>()
   for slot, neighbors in plain.neighbors {
     for other in neighbors.filter_map(it => it).filter(it => it > slot) {
       if plain.disagreements().has((slot, other)) { marked.push(places.size) }
-      places.push(layout.camera.project((layout.centers[slot] + layout.centers[other]) / 2.0))
+      between = layout.camera.project((layout.centers[slot] + layout.centers[other]) / 2.0)
+      label = labels.first_where(it => it.seam.slot == slot and it.seam.other == other)
+      places.push(label?.patch.middle else between)
     }
   }
 

@@ -38,7 +38,9 @@ pub fn paint_block(pen: Pen, scene: Scene) {
 
 fn paint_labels(pen: Pen, scene: Scene) {
   pen.global_alpha = scene.motion.openness
-  for label in scene.labels() { seam_picture.paint_label(pen, scene.layout.camera, label) }
+  labels = scene.labels()
+  for label in labels { seam_picture.paint_leader(pen, scene.layout, label) }
+  for label in labels { seam_picture.paint_label(pen, scene.layout.camera, label) }
   pen.global_alpha = 1
 }
 

@@ -73,11 +73,21 @@ fn Scene.tint(self, slot: Int, side: Side) -> Literal? {
   if disagrees and @is_open() { "rgb(255 60 70 / 0.42)" } else { none }
 }
 
-// A label for each pair of faces that disagree.
+// A label for each pair of faces that disagree. Each keeps clear of the warning signs and the other
+// labels, if the canvas has room.
 pub fn Scene.labels(self) -> List<Label> {
-  @seams
-    .filter(seam => not seam.agrees())
-    .map(seam => Label { seam, patch: seam_picture.label_patch(@layout, seam) })
+  var taken =
+    @hopeless_slots.map(slot => slot_picture.warning_patch(@layout.camera, @layout.centers[slot]))
+  var labels = List<Label>()
+  for seam in @seams {
+    if seam.agrees() { continue }
+    wanted = seam_picture.label_patch(@layout, seam)
+    patch = wanted.clear_of(taken, @layout.canvas) else wanted
+    taken.push(patch)
+    labels.push(Label { seam, patch })
+  }
+
+  labels
 }
 
 pub fn Scene.look(self, slot: Int) -> SlotLook {

@@ -86,9 +86,13 @@ test "the smallest screen has room for the labels when every loose die is wrong"
 // This is in a window that's 320 pixels wide.
 const smallest_canvas = Point { x: 268.0, y: 210.0 }
 
+pub fn exploded(board: Board, layout: Layout) -> Scene {
+  Scene { ..scene_of(board, true, none), layout, hopeless_slots: Model.of(board).hopeless_slots() }
+}
+
 fn check_labels(board: Board, angle: Angle, canvas: Point) {
   (plain, layout) = (Model.of(board), Layout(board.puzzle.shape, angle, 1.95, canvas))
-  scene = Scene { ..scene_of(board, true, none), layout, hopeless_slots: plain.hopeless_slots() }
+  scene = exploded(board, layout)
   labels = scene.labels()
   expect labels.map(it => (it.seam.slot, it.seam.other)).sorted() == plain.disagreements()
 
@@ -96,14 +100,22 @@ fn check_labels(board: Board, angle: Angle, canvas: Point) {
     slot => slot_picture.warning_patch(layout.camera, layout.centers[slot])
   )
   for label in labels {
-    Patch { middle, size } = label.patch
-    expect size.x / 2.0 <= middle.x <= canvas.x - size.x / 2.0
-    expect size.y / 2.0 <= middle.y <= canvas.y - size.y / 2.0
-    for other in others {
-      (apart, needed) = (other.middle - middle, (other.size + size) / 2.0)
-      expect apart.x.abs() >= needed.x or apart.y.abs() >= needed.y
-    }
+    expect is_in_sight(label.patch, others, canvas)
 
+    // It's between its two dice, unless it wouldn't be in sight there.
+    between = (layout.centers[label.seam.slot] + layout.centers[label.seam.other]) / 2.0
+    home = Patch { ..label.patch, middle: layout.camera.project(between) }
+    expect label.patch == home or not is_in_sight(home, others, canvas)
     others.push(label.patch)
   }
+}
+
+fn is_in_sight(patch: Patch, others: [Patch], canvas: Point) -> Bool {
+  Patch { middle, size } = patch
+  size.x / 2.0 <= middle.x <= canvas.x - size.x / 2.0
+    and size.y / 2.0 <= middle.y <= canvas.y - size.y / 2.0
+    and others.all(other => {
+      (apart, needed) = (other.middle - middle, (other.size + size) / 2.0)
+      apart.x.abs() >= needed.x or apart.y.abs() >= needed.y
+    })
 }

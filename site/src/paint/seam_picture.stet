@@ -31,8 +31,21 @@ fn label_text(camera: Camera, seam: Seam) -> Text {
 
 pub data Label { seam: Seam, patch: Patch }
 
+// A label belongs between its two dice. It shrinks with them, as far as it can still be read.
 pub fn label_patch(layout: Layout, seam: Seam) -> Patch {
-  Patch { middle: layout.camera.project(middle_of(layout, seam)), size: Point { x: 52.0, y: 24.0 } }
+  size = Point { x: 52.0, y: 24.0 } * (layout.camera.scale / 50.0).clamp(0.7, 1.0)
+  Patch { middle: layout.camera.project(middle_of(layout, seam)), size }
+}
+
+// A line from a label to its seam, which shows if the label has had to move aside.
+pub fn paint_leader(pen: Pen, layout: Layout, label: Label) {
+  seam = layout.camera.project(middle_of(layout, label.seam))
+  pen.begin_path()
+  pen.move_to(seam.x, seam.y)
+  pen.line_to(label.patch.middle.x, label.patch.middle.y)
+  pen.line_width = 1.5
+  pen.stroke_style = "#f0384a"
+  pen.stroke()
 }
 
 pub fn paint_label(pen: Pen, camera: Camera, label: Label) {

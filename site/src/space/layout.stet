@@ -13,6 +13,7 @@ const target_edge = 0.42
 const table_margin = 0.42
 
 pub data Layout {
+  canvas: Point,  // Its width and height.
   camera: Camera,
   centers: List<Vector>,  // The middle of each slot. The block's own middle is the origin.
   floor: F64,             // The height of the table.
@@ -37,6 +38,7 @@ pub fn Layout.new(shape: Shape, angle: Angle, spacing: F64, size: Point) -> Layo
   scale = max(min((size.x - 44.0) / (2.0 * table_radius), (size.y - 48.0) / (above + below)), 1.0)
   middle = Point { x: size.x / 2.0, y: (size.y + (above - below) * scale) / 2.0 }
   Layout {
+    canvas: size,
     camera: Camera(angle, middle, scale),
     centers: places.map(place => (place - far / 2.0) * spacing),
     floor: -half.y,
