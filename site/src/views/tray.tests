@@ -55,3 +55,25 @@ test "a finger's drag that's interrupted leaves nothing floating, and the next o
   tab.finger_up()
   expect tray(tab).is_empty()
 }
+
+// The largest level on a phone, whose tray has to be scrolled.
+fn open_long_tray() -> BrowserTab {
+  tab = open_tab("/")
+  tab.resize(360, 740)
+  driver.go_to(tab, :monolith)
+  tab
+}
+
+fn swipe_tray(tab: BrowserTab, across: F64, down: F64) {
+  middle = tab.bounding_box(css(".tray")).width / 2.0 + 30.0
+  tab.finger_down(css(".tray"), middle, 40.0)
+  tab.finger_move(css(".tray"), middle + across, 40.0 + down)
+  tab.finger_up()
+}
+
+test "a slot stays chosen while the tray is scrolled to find its die" {
+  tab = open_long_tray()
+  tab.tap("Layer 3, C3")
+  swipe_tray(tab, -130.0, 0.0)
+  expect tab.attribute("Layer 3, C3", "aria-pressed") == "true"
+}
