@@ -77,3 +77,25 @@ test "a slot stays chosen while the tray is scrolled to find its die" {
   swipe_tray(tab, -130.0, 0.0)
   expect tab.attribute("Layer 3, C3", "aria-pressed") == "true"
 }
+
+test "whatever is chosen, no swipe along the tray changes the game" {
+  set_time_limit(5m)
+  tab = open_long_tray()
+  tab.tap(each("Explode", "Hint", "Layer 3, C3", css(".tray li:first-child button")))
+  before = tab.screen()
+  for across in [-130.0, 130.0, -40.0, 40.0] {
+    for slope in [-0.8, 0.0, 0.8] {
+      swipe_tray(tab, across, slope * across)
+      expect tab.screen() == before
+    }
+  }
+}
+
+test "a finger that's drawn up out of the tray takes a die, even at a slant" {
+  tab = open_long_tray()
+  for across in [-80.0, 0.0, 80.0] {
+    swipe_tray(tab, across, -100.0)
+    expect tab.texts(css(".caption")) == ["In your hand"]
+    tab.press("escape")
+  }
+}
