@@ -35,8 +35,13 @@ view TrayDie(die: Int) {
   }
 
   fn carry(event: PointerEvent) {
-    if @pointers.move(event) is none { return }
-    if not @was_dragged { game.pick_up(die) }
+    motion = @pointers.move(event) else return
+    if not @was_dragged {
+      // A finger that sets off sideways is scrolling the tray, and the browser is about to take it.
+      if event.touch and motion.dx.abs() >= motion.dy.abs() { return }
+      game.pick_up(die)
+    }
+
     @was_dragged = true
     @carried_to = Point { x: event.client_x, y: event.client_y }
     game.point_at(stage.slot_beneath(event))
