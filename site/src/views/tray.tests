@@ -99,3 +99,9 @@ test "a finger that's drawn up out of the tray takes a die, even at a slant" {
     tab.press("escape")
   }
 }
+
+test "a die can be dragged to its slot on the map" {
+  tab = open_tab("/")
+  tab.drag("Die 2", "Layer 2, B2")
+  expect tray(tab).is_empty() and state_of(tab, "Layer 2, B2") == "disagreeing"
+}
