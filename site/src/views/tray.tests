@@ -1,5 +1,6 @@
 import test_tabs { BrowserTab, css, open_tab }
 import ../driver { block, face_point, state_of, tray }
+import ../puzzles/dealer
 
 with test_tabs
 
@@ -104,4 +105,25 @@ test "a die can be dragged to its slot on the map" {
   tab = open_tab("/")
   tab.drag("Die 2", "Layer 2, B2")
   expect tray(tab).is_empty() and state_of(tab, "Layer 2, B2") == "disagreeing"
+}
+
+test "each slot on the map shows its needs to a carried die, and takes it unless it's given" {
+  set_time_limit(2m)
+  tab = open_tab("/")
+  tab.set_reduced_motion(true)
+  tab.resize(each(1280, 360), 740)
+  driver.go_to(tab, :podium)
+  start = dealer.deal(:podium, 1).start
+  for slot, is_given in start.is_fixed {
+    name = words.slot_name(start.puzzle.shape, slot)
+    tab.hover(css(".tray li:first-child button"))
+    tab.pointer_down()
+    tab.point_at(name, 8.0, 8.0)
+    expect tab.texts(css(".caption")) == [name]
+    tab.pointer_up()
+    expect tab.is_enabled("Take out") == not is_given
+    expect tab.attribute(name, "aria-pressed") == "{not is_given}"
+  }
+
+  expect tray(tab).is_empty()
 }
