@@ -1,5 +1,6 @@
 // A map of the block, a layer at a time. It reaches the slots that are buried on the canvas, and it
 // works from the keyboard.
+import page { Rect }
 import ../game/game
 import ../game/words
 import ../rules/shape { Shape }
@@ -22,10 +23,19 @@ pub view Plan() {
   </div>
 }
 
+// The slot that's under an event of another element, such as a die that's being dragged.
+pub fn slot_beneath(event: PointerEvent) -> Int? {
+  pointer = Rect { x: event.client_x, y: event.client_y, width: 1.0, height: 1.0 }
+  game.board.puzzle.shape.slots().first_where(slot => {
+    page.rect("#slot-{slot}") is some(box) and box.overlaps(pointer)
+  })
+}
+
 view SlotButton(shape: Shape, slot: Int) {
   live state = state_of(slot)
 
   <button
+    id="slot-{slot}"
     class="plain {@state.name}"
     class.pointed={game.pointed_slot == slot}
     style.grid-column="{shape.cells[slot].x + 1}"

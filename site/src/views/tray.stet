@@ -11,6 +11,7 @@ import ../space/roll { angle_facing }
 import ../space/rotation { Rotation }
 import ../space/vector { Point }
 import ./die_canvas { DieCanvas }
+import ./plan
 import ./stage
 
 pub view Tray() {
@@ -44,7 +45,7 @@ view TrayDie(die: Int) {
 
     @was_dragged = true
     @carried_to = Point { x: event.client_x, y: event.client_y }
-    game.point_at(stage.slot_beneath(event))
+    game.point_at(slot_beneath(event))
   }
 
   // Escape lets go of a die that's being carried, and then there's nothing to drop.
@@ -52,7 +53,7 @@ view TrayDie(die: Int) {
     @pointers.lift(event)
     if @carried_to is none { return }
     stop_carrying()
-    slot = stage.slot_beneath(event) else return
+    slot = slot_beneath(event) else return
     if @is_held and game.board.can_change(slot) { game.choose_slot(slot) }
   }
 
@@ -87,6 +88,11 @@ view TrayDie(die: Int) {
       <DieCanvas picture={@picture} angle={@angle} width={96.0} aria-hidden="true"/>
     </div>
   }
+}
+
+// The map lies over the canvas.
+fn slot_beneath(event: PointerEvent) -> Int? {
+  plan.slot_beneath(event) else stage.slot_beneath(event)
 }
 
 // Each column is a pair of opposite faces. They stay put as the die rolls.
