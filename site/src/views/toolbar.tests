@@ -30,3 +30,11 @@ test "the sound stays off once it's turned off" {
   tab.reload()
   expect tab.attribute("Sound", "aria-pressed") == "false"
 }
+
+test "New dice asks before it throws away a die that has been rolled in the hand" {
+  tab = open_tab("/")
+  click_all(tab, ["Die 2", "Roll up", "New dice"])
+  expect tab.is_visible("Give up these dice?")
+  tab.click("Cancel")
+  expect net(tab) == [8, 1, 1, 4, 0, 7]
+}
