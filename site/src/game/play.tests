@@ -146,3 +146,14 @@ test "on any level, undo and redo agree with a plain list of the boards so far" 
     if play.focus is :hand(die) { expect play.board.tray().has(die) }
   }
 }
+
+test "an unfinished game has work to lose just when its save differs from a new game's" (
+  steps: List<Step>,
+) {
+  var play = Play(stairs)
+  for step in steps {
+    take_step(edit play, step)
+    is_begun = placings_of(play.board) != placings_of(stairs.start)
+    expect play.has_work_to_lose() == (is_begun and not judge.is_solved(play.board))
+  }
+}

@@ -44,8 +44,7 @@ view Tool(label: Str, children: view(), ...button) {
 }
 
 fn ask_for_new_dice() {
-  has_work = not game.is_solved and game.board.occupants != game.play.deal.start.occupants
-  if has_work {
+  if game.play.has_work_to_lose() {
     detail = "You'll get another puzzle of the same shape, and this one will be gone."
     if not await dialog.confirm("Give up these dice?", detail, accept: "Deal new dice") { return }
   }
