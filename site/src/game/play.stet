@@ -50,9 +50,7 @@ pub fn Play.can_roll(self) -> Bool { @chosen_die() is some(die) and @board.can_m
 pub fn Play.can_take_out(self) -> Bool { @can_roll() and @focus is :slot(_) }
 
 // A finished block has earned its star, so there's nothing more to lose by giving it up.
-pub fn Play.has_work_to_lose(self) -> Bool {
-  @board.occupants != @deal.start.occupants and not judge.is_solved(@board)
-}
+pub fn Play.has_work_to_lose(self) -> Bool { @board != @deal.start and not judge.is_solved(@board) }
 
 // A die from the tray goes in the chosen slot if that's empty, and otherwise into the hand.
 pub fn Play.choose_die(edit self, die: Int) {
