@@ -79,3 +79,13 @@ test "with no room to save, a hint is still counted after a visit to another lev
   tab.click("Hint")
   expect tab.texts(css(".victory hgroup")) == ["Step built With 2 hints."]
 }
+
+test "agreeing to give up these dice doesn't give up the next ones, which another tab has begun" {
+  asked = open_tab("/")
+  go_to(asked, :slab)
+  click_all(asked, ["Hint", "New dice"])
+  other = open_tab("/")
+  click_all(other, ["New dice", "Deal new dice", "Hint", "Hint"])
+  asked.click("Deal new dice")
+  expect tray(other).size == 1
+}
