@@ -89,3 +89,20 @@ test "agreeing to give up these dice doesn't give up the next ones, which anothe
   asked.click("Deal new dice")
   expect tray(other).size == 1
 }
+
+test "whatever another tab does meanwhile, a yes gives up just the deal that was asked about" {
+  set_time_limit(2m)
+  tab = open_tab("/")
+  go_to(tab, :step)
+  click_all(tab, ["Hint", "New dice"])
+
+  deal: u32 = each(1, 2, 3)
+  var play = SavedGame { deal }.resume(:step), saved = Progress {}
+  for _ in 0..each(0..=2) { play.take_hint() }
+  saved.keep(:step, SavedGame.of(play, deal), :unearned)
+  tab.store(:local, "block-of-dice", json.encode(saved))
+
+  tab.click("Deal new dice")
+  kept = stored(tab).record(:step).game
+  expect if deal == 1 { kept.deal == 2 } else { kept == saved.record(:step).game }
+}
