@@ -44,10 +44,12 @@ view Tool(label: Str, children: view(), ...button) {
 }
 
 fn ask_for_new_dice() {
+  asked_about = copy game.deal_number
   if game.play.has_work_to_lose() {
     detail = "You'll get another puzzle of the same shape, and this one will be gone."
     if not await dialog.confirm("Give up these dice?", detail, accept: "Deal new dice") { return }
   }
 
-  viewpoint.deal_again()
+  // Another tab may have dealt new dice while the question was open.
+  if game.deal_number == asked_about { viewpoint.deal_again() }
 }
