@@ -81,3 +81,14 @@ test "the pointer may rest on a slot that the next level doesn't have" {
   tab.press("enter")
   expect tray(tab).size == 2 and tab.count(css(".net li")) == 6
 }
+
+test "a level that this version doesn't know costs no other level its star" {
+  tab = open_blank_tab()
+  levels = `[["step",{"medal":"gold"}],["castle",{"medal":"silver"}]]`
+  tab.store(:local, "block-of-dice", `{"level":"castle","levels":` + levels + "}")
+  tab.visit("/")
+  solve_corner(tab)
+  tab.reload()
+  tab.click("1. Corner")
+  expect tab.is_visible("2 of 12 built") and state_of(tab, "Step") == "Built without a hint"
+}
