@@ -5,10 +5,10 @@ import ../rules/fit
 import ../rules/judge
 import ../rules/side { Side }
 import ./play { Play }
-import ./progress { Progress, SavedGame, medal_for }
+import ./progress { Progress, SavedGame, medal_for, read_save }
 import ./sound
 
-live saved = storage.slot("block-of-dice", Progress {}, on.outside_change: follow_other_tab())
+live saved = storage.slot("block-of-dice", Progress {}, from_text: read_save, on.outside_change: follow_other_tab())
 
 pub var level = @saved.value.level
 pub var deal_number = @saved.value.record(@level).game.deal

@@ -29,6 +29,8 @@ pub fn medal_for(play: Play) -> Medal {
   if play.hints_used == 0 { :gold } else { :silver }
 }
 
+pub fn read_save(text: Str) -> Progress? { json.try_decode<Progress>(text) }
+
 pub fn Progress.record(self, level: Level) -> Record { @levels.get(level) else Record {} }
 
 pub fn Progress.keep(edit self, level: Level, game: SavedGame, medal: Medal) {

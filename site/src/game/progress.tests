@@ -52,3 +52,32 @@ test "a save with an impossible orientation isn't read" {
   expect json.try_decode<Progress>(saved) is not none
   expect json.try_decode<Progress>(saved.replace("east", "bottom")) is none
 }
+
+test "whichever word of a save is spoiled, only the star or the game that it's in is lost" {
+  var whole = Progress {}
+  for (level, medal) in [(Level.step, Medal.gold), (Level.slab, Medal.silver)] {
+    var play = SavedGame { deal: 7 }.resume(level)
+    play.take_hint()
+    whole.keep(level, SavedGame.of(play, 7), medal)
+  }
+
+  text = json.encode(whole)
+  expect read_save(text) == whole
+
+  // Every other piece was in quotes, and a field's name is followed by a colon.
+  pieces = text.split('"').list()
+  var owner: Level? = none
+  for at in 1..pieces.size by 2 {
+    if pieces[at + 1].starts_with(":") { continue }
+    word = pieces[at]
+    owner = Level.from_name(word) else owner
+    spoiled = pieces[..at].join(`"`) + `"unknown"` + pieces[at + 1..].join(`"`)
+    found = read_save(spoiled) else Progress {}
+    for level, record in whole.levels {
+      if word == level.name { continue }
+      is_medal = word == record.medal.name
+      if not is_medal { expect found.record(level).medal == record.medal }
+      if is_medal or owner != level { expect found.record(level).game == record.game }
+    }
+  }
+}
