@@ -13,6 +13,7 @@ pub Progress is Json
 pub data Record { game: SavedGame = SavedGame {}, medal: Medal = :unearned }
 
 pub data SavedGame { deal: u32 = 1, dice: List<Placing> = [], hints_used: u32 = 0 }
+SavedGame is Json
 
 // They're in order of merit.
 pub table Medal | label: Str {
@@ -20,6 +21,8 @@ pub table Medal | label: Str {
   silver        | "Built with hints"
   gold          | "Built without a hint"
 }
+
+Medal is Json
 
 pub fn medal_for(play: Play) -> Medal {
   claim (result == :gold) == (judge.keeps_the_rules(play.board) and play.hints_used == 0)
@@ -29,7 +32,22 @@ pub fn medal_for(play: Play) -> Medal {
   if play.hints_used == 0 { :gold } else { :silver }
 }
 
-pub fn read_save(text: Str) -> Progress? { json.try_decode<Progress>(text) }
+pub fn read_save(text: Str) -> Progress? { json.try_decode<Progress>(text) else salvage(text) }
+
+// A save may be damaged, or from a version with other levels. Each star and game stands by itself.
+fn salvage(text: Str) -> Progress? {
+  save = json.parse(text) catch _ { return none }
+  var found = Progress { level: save.at("level").decode<Level>() catch _ { :corner } }
+  for entry in try save.at("levels").as_list() {
+    level = entry.item(0).decode<Level>() catch _ { continue }
+    found.levels[level] = Record {
+      game: entry.item(1).at("game").decode<SavedGame>() catch _ { SavedGame {} },
+      medal: entry.item(1).at("medal").decode<Medal>() catch _ { :unearned },
+    }
+  }
+
+  found
+}
 
 pub fn Progress.record(self, level: Level) -> Record { @levels.get(level) else Record {} }
 

@@ -1,3 +1,5 @@
+import json { Json }
+
 // The blocks that there are to build, in order. `Shape.new` says how to read a plan.
 // A level starts with at least `givens` dice in place, and `wrong_moves` limits how much trial it
 // takes.
@@ -15,6 +17,7 @@ pub table Level | title: Str  | givens: Int | wrong_moves: Int | plan: Str {
   viaduct       | "Viaduct"   | 7           | 7                | "#.#.#/#.#.# #####/#####"
   monolith      | "Monolith"  | 12          | 8                | "###/###/### ###/###/### ###/###/###"
 }
+pub Level is Json
 
 pub fn Level.number(self) -> Int { Int(self) + 1 }
 

@@ -91,4 +91,5 @@ test "a level that this version doesn't know costs no other level its star" {
   tab.reload()
   tab.click("1. Corner")
   expect tab.is_visible("2 of 12 built") and state_of(tab, "Step") == "Built without a hint"
+  expect (tab.stored(:local, "block-of-dice.replaced") else "").contains(levels)
 }
