@@ -56,3 +56,10 @@ test "nothing that's pressed at random breaks the page" {
   driver.go_to(tab, :podium)
   tab.run_random_steps(60)
 }
+
+// A test can't kill its browser, so this asks where the star is kept.
+test "a star is saved in the area that outlasts a crash" {
+  tab = open_tab("/")
+  driver.solve_corner(tab)
+  expect (tab.stored(:unsent, "block-of-dice") else "").contains("gold")
+}
