@@ -1,4 +1,4 @@
-import test_tabs { css, open_tab }
+import test_tabs { css, open_blank_tab, open_tab }
 import ./driver { block, click_block, face_point, state_of, tray }
 import ./space/vector { Point }
 
@@ -62,4 +62,17 @@ test "a star is saved in the area that outlasts a crash" {
   tab = open_tab("/")
   driver.solve_corner(tab)
   expect (tab.stored(:unsent, "block-of-dice") else "").contains("gold")
+}
+
+test "an earlier version's stars and games are carried over, and don't undo later moves" {
+  tab = open_blank_tab()
+  levels = `[["slab",{"medal":"gold"}],["step",{"game":{"deal":7,"hints_used":4}}]]`
+  tab.store(:local, "block-of-dice", `{"level":"step","levels":` + levels + "}")
+  tab.visit("/")
+  tab.click("Hint")
+  tab.reload()
+  tab.click("Hint")
+  expect tab.texts(css(".victory hgroup")) == ["Step built With 6 hints."]
+  tab.click("2. Step")
+  expect state_of(tab, "Slab") == "Built without a hint"
 }

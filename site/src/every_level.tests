@@ -1,6 +1,6 @@
 // Opens the page on games of every size, and compares what it shows with the model of the rules.
 import json
-import test_tabs { BrowserTab, css, open_blank_tab, wait }
+import test_tabs { BrowserTab, css, open_tab, wait }
 import ./driver {
   block, click_all, click_block, face_point, is_painted, needs, net, state_of, status, tray,
 }
@@ -23,14 +23,14 @@ with test_tabs
 fn store_game(tab: BrowserTab, level: Level, board: Board) {
   var progress = Progress {}
   progress.keep(level, SavedGame { dice: placings_of(board) }, :unearned)
-  tab.store(:local, "block-of-dice", json.encode(progress))
+  tab.store(:unsent, "block-of-dice", json.encode(progress))
 }
 
 fn open_game(level: Level, board: Board) -> BrowserTab {
-  tab = open_blank_tab()
+  tab = open_tab("/")
   tab.set_reduced_motion(true)
   store_game(tab, level, board)
-  tab.visit("/")
+  tab.reload()
   wait(100ms)
   tab
 }

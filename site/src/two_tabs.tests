@@ -13,12 +13,12 @@ fn miss_a_hint(tab: BrowserTab) -> SavedGame {
   var play = SavedGame { deal: 2 }.resume(:slab), saved = Progress {}
   play.take_hint()
   saved.keep(:slab, SavedGame.of(play, 2), :unearned)
-  tab.store(:local, "block-of-dice", json.encode(saved), is_heard: false)
+  tab.store(:unsent, "block-of-dice", json.encode(saved), is_heard: false)
   saved.record(:slab).game
 }
 
 fn stored(tab: BrowserTab) -> Progress {
-  json.decode<Progress>(tab.stored(:local, "block-of-dice") else "")
+  json.decode<Progress>(tab.stored(:unsent, "block-of-dice") else "")
 }
 
 test "a tab that has missed another's moves takes them up, and doesn't save over them" {
@@ -37,7 +37,7 @@ test "a tab that has missed another's moves takes them up, and doesn't save over
 test "a move is still saved if the save was cleared without the tab's hearing of it" {
   tab = open_tab("/")
   click_all(tab, ["Die 2", "Layer 2, B2", "Roll up"])
-  tab.store(:local, "block-of-dice", none, is_heard: false)
+  tab.store(:unsent, "block-of-dice", none, is_heard: false)
   tab.click("Roll left")
   expect stored(tab).record(:corner).medal == :gold
 }
@@ -100,7 +100,7 @@ test "whatever another tab does meanwhile, a yes gives up just the deal that was
   var play = SavedGame { deal }.resume(:step), saved = Progress {}
   for _ in 0..each(0..=2) { play.take_hint() }
   saved.keep(:step, SavedGame.of(play, deal), :unearned)
-  tab.store(:local, "block-of-dice", json.encode(saved))
+  tab.store(:unsent, "block-of-dice", json.encode(saved))
 
   tab.click("Deal new dice")
   kept = stored(tab).record(:step).game

@@ -8,7 +8,17 @@ import ./play { Play }
 import ./progress { Progress, SavedGame, medal_for, read_save }
 import ./sound
 
-live saved = storage.slot("block-of-dice", Progress {}, from_text: read_save, on.outside_change: follow_other_tab())
+// Earlier versions saved in `:local`. What they left stands in until this one's first save.
+var earlier_save = read_save(Storage.get(:local, "block-of-dice") else "") else Progress {}
+
+// `:unsent` is the area that outlasts a crash of the browser.
+live saved = storage.slot(
+  "block-of-dice",
+  @earlier_save,
+  from_text: read_save,
+  area: :unsent,
+  on.outside_change: follow_other_tab(),
+)
 
 pub var level = @saved.value.level
 pub var deal_number = @saved.value.record(@level).game.deal

@@ -17,6 +17,7 @@ pub table Level | title: Str  | givens: Int | wrong_moves: Int | plan: Str {
   viaduct       | "Viaduct"   | 7           | 7                | "#.#.#/#.#.# #####/#####"
   monolith      | "Monolith"  | 12          | 8                | "###/###/### ###/###/### ###/###/###"
 }
+
 pub Level is Json
 
 pub fn Level.number(self) -> Int { Int(self) + 1 }

@@ -1,4 +1,4 @@
-import test_tabs { css, open_blank_tab, open_tab, wait }
+import test_tabs { css, open_tab, wait }
 import ../driver { click_all, go_to, net, solve_corner, state_of, status, tray }
 
 with test_tabs
@@ -66,9 +66,9 @@ test "two tabs on one level see each other's moves, and tabs on two levels both 
 }
 
 test "a save that can't be read gives a fresh start" {
-  tab = open_blank_tab()
-  tab.store(:local, "block-of-dice", `{"level":"castle"}`)
-  tab.visit("/")
+  tab = open_tab("/")
+  tab.store(:unsent, "block-of-dice", `{"level":"castle"}`)
+  tab.reload()
   expect tray(tab) == ["141807"]
 }
 
@@ -83,13 +83,13 @@ test "the pointer may rest on a slot that the next level doesn't have" {
 }
 
 test "a level that this version doesn't know costs no other level its star" {
-  tab = open_blank_tab()
+  tab = open_tab("/")
   levels = `[["step",{"medal":"gold"}],["castle",{"medal":"silver"}]]`
-  tab.store(:local, "block-of-dice", `{"level":"castle","levels":` + levels + "}")
-  tab.visit("/")
+  tab.store(:unsent, "block-of-dice", `{"level":"castle","levels":` + levels + "}")
+  tab.reload()
   solve_corner(tab)
   tab.reload()
   tab.click("1. Corner")
   expect tab.is_visible("2 of 12 built") and state_of(tab, "Step") == "Built without a hint"
-  expect (tab.stored(:local, "block-of-dice.replaced") else "").contains(levels)
+  expect (tab.stored(:unsent, "block-of-dice.replaced") else "").contains(levels)
 }
