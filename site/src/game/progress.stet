@@ -1,5 +1,5 @@
 // What the browser keeps between visits.
-import json { Json }
+import json { Json, RawJson }
 import ../puzzles/dealer
 import ../puzzles/levels { Level }
 import ../rules/judge
@@ -36,18 +36,25 @@ pub fn read_save(text: Str) -> Progress? { json.try_decode<Progress>(text) else 
 
 // A save may be damaged, or from a version with other levels. Each star and game stands by itself.
 fn salvage(text: Str) -> Progress? {
-  save = json.parse(text) catch _ { return none }
-  var found = Progress { level: save.at("level").decode<Level>() catch _ { :corner } }
-  for entry in try save.at("levels").as_list() {
-    level = entry.item(0).decode<Level>() catch _ { continue }
+  raw = try json.try_decode<RawProgress>(text)
+  var found = Progress { level: read_part<Level>(raw.level) else :corner }
+  for (name, record) in raw.levels {
+    level = read_part<Level>(name) else continue
     found.levels[level] = Record {
-      game: entry.item(1).at("game").decode<SavedGame>() catch _ { SavedGame {} },
-      medal: entry.item(1).at("medal").decode<Medal>() catch _ { :unearned },
+      game: read_part<SavedGame>(record.game) else SavedGame {},
+      medal: read_part<Medal>(record.medal) else :unearned,
     }
   }
 
   found
 }
+
+data RawProgress { level: RawJson?, levels: List<(RawJson, RawRecord)> }
+RawProgress is Json
+
+data RawRecord { game: RawJson?, medal: RawJson? }
+
+fn read_part<T: Json + Owned>(part: RawJson?) -> T? { json.try_decode<T>(json.encode(try part)) }
 
 pub fn Progress.record(self, level: Level) -> Record { @levels.get(level) else Record {} }
 
