@@ -111,7 +111,8 @@ pub fn Board.place(edit self, die: Int, slot: Int) -> ignorable Bool {
   claim if result { @occupants[slot] == die } else { identical(self, old self) }
   claim @keeps_givens(old self) and @poses == old @poses
   claim every other in 0..@size() {
-    other == slot or (old @occupants)[other] == die or @occupants[other] == (old @occupants)[other]
+    earlier = (old @occupants)[other]
+    other == slot or @occupants[other] == if result and earlier == die { none } else { earlier }
   }
 
   if not (@can_move(die) and @can_change(slot)) { return false }
