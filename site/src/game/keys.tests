@@ -43,3 +43,9 @@ test "the keys redo a move, explode the block and walk round it" {
     expect tab.texts(css(".net .name"))[2] == front
   }
 }
+
+test "someone with only a keyboard can find out what the stars mean" {
+  tab = open_tab("/")
+  tab.press_in("Help", "enter")
+  expect tab.has_text(role(:dialog), "without a hint earns a gold star")
+}
