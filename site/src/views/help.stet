@@ -38,6 +38,7 @@ pub view Help(on.close) {
         "A die that you've already set has to change."
       </li>
       <li>"Every puzzle has exactly one solution."</li>
+      <li>"A block that's built without a hint earns a gold star, and otherwise a silver one."</li>
     </ul>
     <div class="wide-only">
       <h3>"Keys"</h3>
