@@ -12,10 +12,20 @@ It's written in Stet, whose pages are experimental. It has only been tried in Ch
     stet prove          # proves the claims
     stet release        # writes the site to site/dist
 
+## Questions for the owner
+
+- **Should a tab that has missed another's moves still earn its star?** Its next move is dropped,
+  even a winning one, since the other tab may have taken a hint. It could earn a silver one instead.
+- **Is it worth a save for each level?** All twelve share one, and a browser has no lock on it. So
+  if two tabs save within a few milliseconds, one's move or star can be lost, even on different
+  levels. A script can do that, but it lost nothing with 50 ms between the tabs.
+- **Should Start over ask first?** It can be undone, but only until the page is reloaded, the level
+  is left or new dice are dealt.
+
 ## Playing
 
 - Choose a die and a slot, in either order, or drag the die there. The map of the layers reaches
-  the slots that are buried, and works from the keyboard.
+  the slots that are buried, by a click, a drag or the keyboard.
 - Roll the die with the buttons, the arrow keys, Q and E, or a swipe. The unfolded die beside the
   block shows what each side of its slot needs.
 - Drag the block to look round it. **Explode** opens it, and labels the faces that disagree.
@@ -34,13 +44,16 @@ It's written in Stet, whose pages are experimental. It has only been tried in Ch
 - A die may be set where it doesn't fit. The gray dice are given, and never move.
 - Every puzzle has exactly one solution, and a hint makes one move toward it.
 - A block that's built without a hint earns a gold star, and otherwise a silver one. Undo and Start
-  over don't forgive a hint, and a star is never lost.
-- The browser keeps each level's game, though not its undo history. Two tabs on one level follow
-  each other's moves. If a tab has missed some, its own next move is dropped and it catches up.
+  over don't forgive a hint, and no later game lowers a star.
+- The browser keeps each level's game and star, even through a crash. If a part of the save can't
+  be read, the other games and stars are kept. Undo goes back 1,000 moves, and isn't saved.
+- New dice asks first if any die of an unfinished block has been rolled or set.
+- Two tabs on one level follow each other's moves. If a tab has missed some, its own next move is
+  dropped and it catches up.
 
 ## What's proved
 
-Each of these holds for a block of any shape and size.
+Each of these holds for a block of any shape, up to eight dice each way.
 
 **The dice and the judge**
 
@@ -48,7 +61,7 @@ Each of these holds for a block of any shape and size.
   searched has each of them once. A roll carries every face round by a quarter turn, and turns just
   the chosen die.
 - A wall's total is the sum of the pips on just the faces that have no cell beyond them. It's called
-  over or out of reach exactly when it is.
+  over exactly when it is, and out of reach exactly when nines in all its gaps would fall short.
 - Each pair of touching faces that differ is listed once, with its two numbers, and nothing else is.
 - A block counts as solved exactly when it's full, all touching faces agree and all six totals are
   met.
@@ -98,13 +111,16 @@ dealer's one answer.
   of every level are pinned, and so is the last.
 - That the page shows what the rules find. On every level, the map, the totals, the tray, the
   counts in the advice, and the canvas's warning signs and labels are compared with the model. A
-  sign or label that another may overlap is left out. The unfolded die, the pips that are drawn and
-  clicks on the canvas are tested on the first level and the largest.
+  sign that another may overlap is left out, and the map shows both. The unfolded die, the pips
+  that are drawn and clicks on dice are tested on the first level and the largest.
+- That from any angle, a click on an empty slot's marker chooses that slot, and no label covers
+  another or a warning sign, in a window that's at least 320 pixels wide.
 - That undo and redo bring back the right board, that each choice sets the die in the slot that was
   meant, and which slot a hint picks first.
 - That each move is saved, that a save survives JSON and a reload, and that tabs follow each other.
-  A browser has no lock on its storage, so if two tabs save within a few milliseconds of each other,
-  one's move may be lost.
+- That a damaged save is read as far as it can be, and that an earlier version's is carried over.
+  A test checks that the save is in the storage that outlasts a crash. A real one was only tried by
+  hand.
 - The wording, the rest of the drawing, and the handlers, with a mouse, a finger and the keys.
 
 Nothing tests how the sounds sound, or how the confetti and the threads between dice look.
