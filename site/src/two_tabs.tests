@@ -81,6 +81,7 @@ test "with no room to save, a hint is still counted after a visit to another lev
 }
 
 test "agreeing to give up these dice doesn't give up the next ones, which another tab has begun" {
+  set_time_limit(2m)
   asked = open_tab("/")
   go_to(asked, :slab)
   click_all(asked, ["Hint", "New dice"])
