@@ -12,16 +12,6 @@ It's written in Stet, whose pages are experimental. It has only been tried in Ch
     stet prove          # proves the claims
     stet release        # writes the site to site/dist
 
-## Questions for the owner
-
-- **Should a tab that has missed another's moves still earn its star?** Its next move is dropped,
-  even a winning one, since the other tab may have taken a hint. It could earn a silver one instead.
-- **Is it worth a save for each level?** All twelve share one, and a browser has no lock on it. So
-  if two tabs save within a few milliseconds, one's move or star can be lost, even on different
-  levels. A script can do that, but it lost nothing with 50 ms between the tabs.
-- **Should Start over ask first?** It can be undone, but only until the page is reloaded, the level
-  is left or new dice are dealt.
-
 ## Playing
 
 - Choose a die and a slot, in either order, or drag the die there. The map of the layers reaches
@@ -47,9 +37,38 @@ It's written in Stet, whose pages are experimental. It has only been tried in Ch
   over don't forgive a hint, and no later game lowers a star.
 - The browser keeps each level's game and star, even through a crash. If a part of the save can't
   be read, the other games and stars are kept. Undo goes back 1,000 moves, and isn't saved.
-- New dice asks first if any die of an unfinished block has been rolled or set.
+- New dice asks first if an unfinished block has a die that's been rolled or set, a guess or a
+  cross-out. Start over doesn't ask. It can be undone until the page is reloaded, the level is left
+  or new dice are dealt.
 - Two tabs on one level follow each other's moves. If a tab has missed some, its own next move is
-  dropped and it catches up.
+  dropped and it catches up. A dropped move earns no star, even if it would have won.
+- All twelve levels share one save, and a browser has no lock on it. So if two tabs save within a
+  few milliseconds, one's move or star can be lost, even on different levels.
+
+### Guesses and cross-outs
+
+A *way* is one die, in one slot, lying one way round.
+
+- **Guess** marks the way that the chosen slot's die lies, fitting or not. It needs a player's die
+  in an unfinished block, and a slot that has no guess. Guesses nest, and are numbered from 1 on the
+  map and the block. A guess stays as marked, whatever is moved afterward.
+- **Back out** ends the latest guess. Every die, in the tray too, returns to where and how it lay at
+  the marking, except that the guessed die goes to the tray, lying as marked. That way is crossed
+  out, and its slot is chosen.
+- **Keep** ends the latest guess, and neither moves nor crosses out anything.
+- A cross-out is in force only while all the other dice that were in the block at the marking are in
+  the same slots, lying the same way. It lapses when one moves, and returns when all are back.
+- On the map, an empty slot shows how many ways fit and aren't crossed out, if that's nine or fewer.
+  A hopeless slot shows its warning instead.
+- When an empty slot is chosen, the advice says how many of its fitting ways are crossed out, and
+  the tray puts a cross on each die that fits there only in crossed-out ways. When the chosen slot's
+  die lies in a crossed-out way, the advice says so. No warning or hint crowds out either note.
+- Cross-outs are the player's opinion, and may be wrong. Neither they nor guesses change where a die
+  may be set, which slots are hopeless, what a hint does, or whether a block is solved.
+- Each of the three buttons is one step of Undo and Redo, which restore guesses and cross-outs too.
+  None counts as a hint or forgives one.
+- Start over, New dice and finishing the block clear both. Both are saved with each level's game,
+  and followed by other tabs. An older save opens with none.
 
 ## What's proved
 
