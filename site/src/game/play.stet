@@ -1,10 +1,11 @@
-// One puzzle as it's being played: the board, and what the player has chosen on it.
+// One puzzle as it's being played: the board, and what the player has chosen and marked on it.
 import extra/undo { History }
 import ../puzzles/dealer { Deal }
 import ../rules/board { Board }
 import ../rules/judge
 import ../rules/placing { Placing, placings_of, set_up }
 import ../rules/side { Side }
+import ../rules/trail { CrossOut, Guess, Trail, Way, way_in }
 import ./hint { Hint }
 
 // A die in the hand is still in the tray, as far as the board knows.
@@ -13,10 +14,11 @@ pub type Focus = nothing | hand(Int) | slot(Int)
 pub type Play {
   pub readonly deal: Deal,
   pub readonly board: Board,
+  pub readonly trail: Trail = Trail {},
   pub readonly focus: Focus = :nothing,
   pub readonly hints_used: Size = 0,
   pub readonly hint: Hint? = none,  // What a hint has just done, until the player goes on.
-  pub readonly history: History<(List<Placing>, Focus)> = History.new(),
+  pub readonly history: History<(List<Placing>, Trail, Focus)> = History.new(),
 }
   // The given dice never move.
   claim @board.keeps_givens(@deal.start)
@@ -49,8 +51,19 @@ pub fn Play.can_roll(self) -> Bool { @chosen_die() is some(die) and @board.can_m
 
 pub fn Play.can_take_out(self) -> Bool { @can_roll() and @focus is :slot(_) }
 
+// The way that the chosen slot's die lies, if it's one of the player's.
+pub fn Play.chosen_way(self) -> Way? { way_in(@board, try @chosen_slot()) }
+
+pub fn Play.can_guess(self) -> Bool {
+  @chosen_way() is some(way) and @trail.number_at(way.slot) is none and not judge.is_solved(@board)
+}
+
+pub fn Play.has_guess(self) -> Bool { not @trail.guesses.is_empty() }
+
+pub fn Play.is_as_dealt(self) -> Bool { @board == @deal.start and @trail.is_empty() }
+
 // A finished block has earned its star, so there's nothing more to lose by giving it up.
-pub fn Play.has_work_to_lose(self) -> Bool { @board != @deal.start and not judge.is_solved(@board) }
+pub fn Play.has_work_to_lose(self) -> Bool { not @is_as_dealt() and not judge.is_solved(@board) }
 
 // A die from the tray goes in the chosen slot if that's empty, and otherwise into the hand.
 pub fn Play.choose_die(edit self, die: Int) {
@@ -76,7 +89,7 @@ pub fn Play.let_go(edit self) { @choose(:nothing) }
 
 pub fn Play.place(edit self, die: Int, slot: Int) {
   var next = copy @board
-  if next.place(die, slot) { @move_to(next, :slot(slot)) }
+  if next.place(die, slot) { @move_to(next, @trail, :slot(slot)) }
 }
 
 // Gives the chosen die a quarter turn, counterclockwise as seen from `axis`.
@@ -91,7 +104,7 @@ pub fn Play.roll(edit self, axis: Side) {
   die = @chosen_die() else return
   var next = copy @board
   next.orient(die, next.poses[die].rolled(axis))
-  @move_to(next, @focus)
+  @move_to(next, @trail, @focus)
 }
 
 // Moves the chosen slot's die to the hand.
@@ -100,11 +113,36 @@ pub fn Play.take_out(edit self) {
   (some(die), some(slot)) = (@chosen_die(), @chosen_slot()) else return
   var next = copy @board
   next.lift(slot)
-  @move_to(next, :hand(die))
+  @move_to(next, @trail, :hand(die))
 }
 
-// Clears the player's dice away. The hints that were used still count.
-pub fn Play.start_over(edit self) { @move_to(copy @deal.start, :nothing) }
+// Marks the way that the chosen slot's die lies, whether or not it fits.
+pub fn Play.guess(edit self) {
+  if not @can_guess() { return }
+  way = @chosen_way() else return
+  var next = copy @trail
+  next.guesses.push(Guess { way, dice: placings_of(@board) })
+  @move_to(@board, next, @focus)
+}
+
+// Ends the latest guess by going back to its marking, and crosses out its way.
+pub fn Play.back_out(edit self) {
+  var next = copy @trail
+  latest = next.guesses.pop() else return
+  board = latest.backed_out(@deal.start)
+  crossed = CrossOut(latest.way, board)
+  if not next.cross_outs.has(crossed) { next.cross_outs.push(crossed) }
+  @move_to(board, next, :slot(latest.way.slot))
+}
+
+// Ends the latest guess, and leaves everything else as it is.
+pub fn Play.keep(edit self) {
+  var next = copy @trail
+  if next.guesses.pop() is not none { @move_to(@board, next, @focus) }
+}
+
+// Clears the player's dice and trail away. The hints that were used still count.
+pub fn Play.start_over(edit self) { @move_to(copy @deal.start, Trail {}, :nothing) }
 
 pub fn Play.take_hint(edit self) {
   spec was_solved = judge.keeps_the_rules(old @board)
@@ -126,34 +164,35 @@ pub fn Play.take_hint(edit self) {
   given = hint.for_board(@board, @deal.answer) else return
   var next = copy @board
   given.apply(edit next)
-  @move_to(next, if given is :take_out(die, _) { :hand(die) } else { :slot(given.slot()) })
+  @move_to(next, @trail, if given is :take_out(die, _) { :hand(die) } else { :slot(given.slot()) })
   @hints_used += 1
   @hint = given
 }
 
 pub fn Play.undo(edit self) {
-  var state = (placings_of(@board), copy @focus)
-  if @history.undo(edit state) { @show(set_up(@deal.start, state.0), state.1) }
+  var state = (placings_of(@board), copy @trail, copy @focus)
+  if @history.undo(edit state) { @show(set_up(@deal.start, state.0), state.1, state.2) }
 }
 
 pub fn Play.redo(edit self) {
-  var state = (placings_of(@board), copy @focus)
-  if @history.redo(edit state) { @show(set_up(@deal.start, state.0), state.1) }
+  var state = (placings_of(@board), copy @trail, copy @focus)
+  if @history.redo(edit state) { @show(set_up(@deal.start, state.0), state.1, state.2) }
 }
 
-fn Play.move_to(edit self, take next: Board, take focus: Focus) {
+fn Play.move_to(edit self, take next: Board, take trail: Trail, take focus: Focus) {
   proved require next.keeps_givens(@deal.start)
 
-  if next != @board { @history.record((placings_of(@board), @focus)) }
+  if next != @board or trail != @trail { @history.record((placings_of(@board), @trail, @focus)) }
 
   // The last move lets go of its die, so that one key too many can't spoil the finished block.
-  @show(next, if judge.is_solved(next) { :nothing } else { focus })
+  if judge.is_solved(next) { @show(next, Trail {}, :nothing) } else { @show(next, trail, focus) }
 }
 
-fn Play.show(edit self, take board: Board, take focus: Focus) {
+fn Play.show(edit self, take board: Board, take trail: Trail, take focus: Focus) {
   proved require board.keeps_givens(@deal.start)
 
   @board = board
+  @trail = trail
   @choose(focus)
 }
 

@@ -92,6 +92,9 @@ pub type Step =
   | redo
   | hint
   | start_over
+  | guess
+  | back_out
+  | keep
 
 pub fn take_step(edit play: Play, step: Step) {
   size = play.board.size()
@@ -105,6 +108,9 @@ pub fn take_step(edit play: Play, step: Step) {
     :redo => play.redo()
     :hint => play.take_hint()
     :start_over => play.start_over()
+    :guess => play.guess()
+    :back_out => play.back_out()
+    :keep => play.keep()
   }
 }
 
@@ -128,20 +134,20 @@ test "on any level, undo and redo agree with a plain list of the boards so far" 
   steps: List<Step>,
 ) {
   var play = Play(dealer.deal(level, 1))
-  var boards: List<Board> = [play.board], at = 0
+  var boards: List<(Board, Trail)> = [(play.board, play.trail)], at = 0
   for step in steps {
     take_step(edit play, step)
     match step {
       :undo => at = max(at - 1, 0)
       :redo => at = min(at + 1, boards.size - 1)
-      else => if play.board != boards[at] {
+      else => if (play.board, play.trail) != boards[at] {
         at += 1
         boards.truncate(at)
-        boards.push(play.board)
+        boards.push((play.board, play.trail))
       }
     }
 
-    expect play.board == boards[at]
+    expect (play.board, play.trail) == boards[at]
     expect (play.history.can_undo(), play.history.can_redo()) == (at > 0, at < boards.size - 1)
     if play.focus is :hand(die) { expect play.board.tray().has(die) }
   }
@@ -153,7 +159,7 @@ test "an unfinished game has work to lose just when its save differs from a new 
   var play = Play(stairs)
   for step in steps {
     take_step(edit play, step)
-    is_begun = placings_of(play.board) != placings_of(stairs.start)
+    is_begun = placings_of(play.board) != placings_of(stairs.start) or play.trail != Trail {}
     expect play.has_work_to_lose() == (is_begun and not judge.is_solved(play.board))
   }
 }
