@@ -1,4 +1,5 @@
 // Guesses and cross-outs, compared with a plain model that keeps whole boards.
+import json
 import random { Rng }
 import ../puzzles/dealer
 import ../puzzles/levels { Level }
@@ -8,6 +9,7 @@ import ../rules/orientation { Orientation, upright }
 import ../rules/side { Side }
 import ../rules/trail { Trail, Way }
 import ./play { Index, Play, Step, new_play, take_step }
+import ./progress { SavedGame }
 
 // A slot that was guessed, and the whole board as it was then.
 pub data Marking { slot: Int, board: Board }
@@ -91,6 +93,13 @@ pub fn Walk.step(edit self, step: Step) {
   }
 }
 
+// A reload keeps everything but the history.
+fn Walk.reload(edit self, level: Level) {
+  @play = json.decode<SavedGame>(json.encode(SavedGame.of(@play, 1))).resume(level)
+  @memories = [@memory()]
+  @at = 0
+}
+
 // Generated steps seldom nest a guess, so these lean toward it. They use few dice and slots, so
 // that cross-outs lapse and return.
 pub fn likely_step(start: Board, edit rng: Rng) -> Step {
@@ -112,10 +121,16 @@ pub fn likely_step(start: Board, edit rng: Rng) -> Step {
   }
 }
 
-test "on any level, guesses and cross-outs agree with the model" (level: Level, seed: u16) {
+test "on any level, guesses and cross-outs agree with the model, through reloads" (
+  level: Level,
+  seed: u16,
+) {
   dealt = dealer.deal(level, 1)
   var walk = Walk(Play(dealt)), rng = random.new(seed)
-  for _ in 0..100 { walk.step(likely_step(dealt.start, edit rng)) }
+  for _ in 0..100 {
+    if rng.below(25) == 0 { walk.reload(level) }
+    walk.step(likely_step(dealt.start, edit rng))
+  }
 }
 
 test "a cross-out lapses when a die that it was made among moves, and returns with it" {

@@ -30,8 +30,9 @@ pub type Play {
 
 pub fn Play.new(take deal: Deal) -> Play { Play { board: deal.start, deal } }
 
-pub fn Play.resumed(take deal: Deal, placings: [Placing], hints_used: Size) -> Play {
-  Play { board: set_up(deal.start, placings), deal, hints_used }
+pub fn Play.resumed(take deal: Deal, placings: [Placing], trail: Trail, hints_used: Size) -> Play {
+  board = set_up(deal.start, placings)
+  Play { trail: trail.left_on(board), board, deal, hints_used }
 }
 
 // The die that's in the hand or in the chosen slot.
@@ -185,14 +186,14 @@ fn Play.move_to(edit self, take next: Board, take trail: Trail, take focus: Focu
   if next != @board or trail != @trail { @history.record((placings_of(@board), @trail, @focus)) }
 
   // The last move lets go of its die, so that one key too many can't spoil the finished block.
-  if judge.is_solved(next) { @show(next, Trail {}, :nothing) } else { @show(next, trail, focus) }
+  @show(next, trail, if judge.is_solved(next) { :nothing } else { focus })
 }
 
 fn Play.show(edit self, take board: Board, take trail: Trail, take focus: Focus) {
   proved require board.keeps_givens(@deal.start)
 
+  @trail = trail.left_on(board)
   @board = board
-  @trail = trail
   @choose(focus)
 }
 

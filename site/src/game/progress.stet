@@ -4,6 +4,7 @@ import ../puzzles/dealer
 import ../puzzles/levels { Level }
 import ../rules/judge
 import ../rules/placing { Placing, placings_of }
+import ../rules/trail { Trail }
 import ./play { Play }
 
 pub data Progress { level: Level = :corner, levels: Map<Level, Record> = Map() }
@@ -12,8 +13,14 @@ pub Progress is Json
 // A level's latest game, and the best that the player has ever done there.
 pub data Record { game: SavedGame = SavedGame {}, medal: Medal = :unearned }
 
-pub data SavedGame { deal: u32 = 1, dice: List<Placing> = [], hints_used: u32 = 0 }
-SavedGame is Json
+pub data SavedGame {
+  deal: u32 = 1,
+  dice: List<Placing> = [],
+  trail: Trail = Trail {},
+  hints_used: u32 = 0,
+}
+
+pub SavedGame is Json
 
 // They're in order of merit.
 pub table Medal | label: Str {
@@ -99,20 +106,23 @@ pub fn SavedGame.of(play: Play, deal: u32) -> SavedGame {
   SavedGame {
     deal,
     dice: placings_of(play.board),
+    trail: play.trail,
     hints_used: u32.of(play.hints_used) else u32.max_value(),
   }
 }
 
 pub fn SavedGame.resume(self, level: Level) -> Play {
-  Play.resumed(dealer.deal(level, @deal), @dice, @hints_used)
+  Play.resumed(dealer.deal(level, @deal), @dice, @trail, @hints_used)
 }
 
-// A game that's saved and resumed has the same deal, with every die as it was, and its hints.
+// A game that's saved and resumed has the same deal, with every die as it was, its trail and its
+// hints.
 pub proof fn comes_back(play: Play, level: Level, number: u32) {
   require identical(play.deal, dealer.deal(level, number))
   claim if SavedGame.of(play, number).resume(level) returns back {
     back.deal == play.deal
       and back.board == play.board
+      and back.trail == play.trail
       and back.hints_used == min(play.hints_used, u32.max_value())
   }
 }

@@ -1,5 +1,7 @@
-import ../rules/orientation { Orientation }
+import ../rules/orientation { Orientation, upright }
 import ../rules/side { Side }
+import ../rules/trail { Guess, Way }
+import ./advice
 import ./play { Step, take_step }
 
 test "a game comes back as it was saved" {
@@ -22,6 +24,7 @@ test "any game on any level comes back through JSON" (level: Level, steps: List<
   saved = json.decode<Progress>(json.encode(progress))
   back = saved.record(saved.level).game.resume(saved.level)
   expect back.board == play.board and back.hints_used == play.hints_used
+  expect back.trail == play.trail
 }
 
 test "a save from the first version is still read" {
@@ -36,7 +39,7 @@ test "a save from the first version is still read" {
   record = json.decode<Progress>(text).record(:slab)
   play = record.game.resume(:slab)
   expect record.medal == :silver and play.hints_used == 1
-  expect play.board.occupants == [0, 1, none, none]
+  expect play.board.occupants == [0, 1, none, none] and play.trail == Trail {}
   expect play.board.poses[2] == Orientation { top: :north, south: :top }
 }
 
@@ -45,6 +48,21 @@ test "no save can move a given die" (dice: List<Placing>) {
   for side in Side.all {
     expect play.board.slot_shows(0, side) == play.deal.start.slot_shows(0, side)
   }
+}
+
+test "whatever trail a save has, each of its guesses can be backed out of" (trail: Trail) {
+  var play = SavedGame { trail }.resume(:slab)
+  while play.has_guess() {
+    play.back_out()
+    expect play.chosen_slot() is some(slot) and play.board.empty_slots().has(slot)
+    expect not advice.notes(play, [], false).is_empty()
+  }
+}
+
+test "a saved guess is dropped if its slot is a given die's, or isn't in the block" {
+  guesses = [-1, 0, 1, 3].map(slot => Guess { way: Way { die: 1, slot, pose: upright }, dice: [] })
+  play = SavedGame { trail: Trail { guesses } }.resume(:step)
+  expect play.trail.guesses.map(it => it.way.slot) == [1]
 }
 
 test "a save with an impossible orientation isn't read" {
@@ -58,6 +76,10 @@ test "whichever word of a save is spoiled, only the star or the game that it's i
   for (level, medal) in [(Level.step, Medal.gold), (Level.slab, Medal.silver)] {
     var play = SavedGame { deal: 7 }.resume(level)
     play.take_hint()
+    play.guess()
+    play.back_out()
+    play.take_hint()
+    play.guess()
     whole.keep(level, SavedGame.of(play, 7), medal)
   }
 

@@ -1,6 +1,7 @@
 // The player's guesses, and the ways that they've crossed out. These are only opinions, so they're
 // kept apart from the board, where neither the judge nor a hint can see them.
 import ./board { Board }
+import ./judge
 import ./orientation { Orientation }
 import ./placing { Placing, set_up }
 
@@ -39,6 +40,13 @@ pub fn CrossOut.is_in_force(self, board: Board) -> Bool {
 }
 
 pub fn Trail.is_empty(self) -> Bool { @guesses.is_empty() and @cross_outs.is_empty() }
+
+// What a board keeps of a trail. A finished block keeps nothing, and only a damaged save could have
+// a guess outside the player's slots.
+pub fn Trail.left_on(self, board: Board) -> Trail {
+  if judge.is_solved(board) { return Trail {} }
+  Trail { ..self, guesses: @guesses.filter(guess => board.can_change(guess.way.slot)) }
+}
 
 // The number of a slot's guess, counting from 1.
 pub fn Trail.number_at(self, slot: Int) -> Int? {
