@@ -14,7 +14,7 @@
   --ivory: #f8f2e1;
   --stone: #a9bac8;
   --font-heading: "Iowan Old Style", "Palatino Linotype", Palatino, Georgia, serif;
-  --tray-height: 132px;
+  --tray-height: 124px;
   --tray-die: 72px;
   --plan-cell: 24px;
   --pad-button: 42px;
@@ -88,6 +88,7 @@ main {
 .view-buttons { position: absolute; top: 12px; right: 16px; display: flex; gap: 4px }
 .opener { min-width: 7.5em }
 .shelf { grid-area: shelf; border-top: 1px solid var(--line); background: var(--panel) }
+.rail { display: flex; align-items: center; justify-content: end; gap: 8px; padding: 6px 12px 0 }
 
 aside {
   grid-area: hand;
@@ -110,8 +111,8 @@ aside {
 /* On a narrow screen the hand moves below the tray, and everything is smaller. */
 @media (max-width: 820px) {
   :root {
-    --tray-height: 98px;
-    --tray-die: 46px;
+    --tray-height: 88px;
+    --tray-die: 42px;
     --plan-cell: 17px;
     --pad-button: 36px;
     --pad-die: clamp(64px, 22vw, 120px);
@@ -137,6 +138,7 @@ aside {
   .view-buttons { top: 6px; right: 6px; gap: 0 }
   .opener { min-width: 0 }
   .advice { inset: auto 6px 4px }
+  .rail { padding: 3px 6px 0 }
   .rules { display: none }
 
   aside {

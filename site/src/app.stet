@@ -3,6 +3,7 @@ import widgets/dialog
 import widgets/tooltips
 import ./game/game
 import ./game/keys
+import ./views/guess_buttons { GuessButtons }
 import ./views/hand { Hand }
 import ./views/level_picker { LevelPicker }
 import ./views/net { Net }
@@ -36,6 +37,7 @@ view Page() {
         <div class="advice"><Status/></div>
       </div>
       <div class="shelf">
+        <div class="rail"><GuessButtons/></div>
         if game.is_solved {
           <Victory on.choose_level={@is_choosing_level = true}/>
         } else {

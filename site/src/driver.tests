@@ -1,5 +1,7 @@
 // Steps and questions that the page tests share.
-import test_tabs { BrowserTab, TestColor, css, role }
+import test_tabs { BrowserTab, TestColor, css, open_tab, role }
+import ./game/words
+import ./puzzles/dealer
 import ./puzzles/levels { Level }
 import ./rules/shape { Shape }
 import ./rules/side { Side }
@@ -60,4 +62,52 @@ pub fn go_to(tab: BrowserTab, level: Level) {
 
 pub fn solve_corner(tab: BrowserTab) {
   click_all(tab, ["Die 2", "Layer 2, B2", "Roll up", "Roll left"])
+}
+
+pub fn open_level(level: Level) -> BrowserTab {
+  tab = open_tab("/")
+  tab.set_reduced_motion(true)
+  go_to(tab, level)
+  tab
+}
+
+// The numbers of a die in the tray, in the same order as the net's.
+pub fn faces_in(tab: BrowserTab, die: Str) -> List<Int> {
+  description = tab.attribute(die, "aria-description") else panic("every die is described")
+  description.bytes.filter_map(byte => byte.to_digit(10)).map(digit => Int(digit))
+}
+
+// Where each face comes from after a roll, while the south wall is in front.
+const rolls = [("Roll up", [3, 2, 0, 1, 4, 5]), ("Roll left", [0, 1, 5, 4, 2, 3])]
+
+// Rolls the chosen die with the buttons until it has these numbers.
+fn roll_to(tab: BrowserTab, wanted: [Int]) {
+  var routes: List<(List<Int>, List<Text>)> = [(net(tab), [])]
+  for at in 0..200 {
+    (faces, buttons) = copy routes[at]
+    if faces == wanted { return click_all(tab, buttons) }
+    for (button, sources) in rolls {
+      routes.push((sources.map(from => faces[from]), buttons + ["{button}"]))
+    }
+  }
+
+  panic("the die can't lie like that")
+}
+
+// Rolls a die from the tray in the hand, and then sets it. Its number is the one on the page.
+pub fn set_die(tab: BrowserTab, number: Int, slot: Str, faces: [Int]) {
+  tab.press("escape")
+  tab.click("Die {number}")
+  roll_to(tab, faces)
+  tab.click(slot)
+}
+
+// Fills the empty slots of a level's first deal as its answer has them.
+pub fn finish_by_hand(tab: BrowserTab, level: Level) {
+  answer = dealer.deal(level, 1).answer
+  for slot, occupant in answer.occupants {
+    (die, name) = (occupant else continue, words.slot_name(answer.puzzle.shape, slot))
+    if state_of(tab, name) != "vacant" { continue }
+    set_die(tab, die + 1, name, Side.all.map(side => Int(answer.die_shows(die, side))))
+  }
 }

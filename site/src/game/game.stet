@@ -51,6 +51,12 @@ pub fn roll(axis: Side) { change(it => it.roll(axis)) }
 
 pub fn take_out() { change(it => it.take_out()) }
 
+pub fn guess() { change(it => it.guess()) }
+
+pub fn back_out() { change(it => it.back_out()) }
+
+pub fn keep() { change(it => it.keep()) }
+
 pub fn undo() { change(it => it.undo()) }
 
 pub fn redo() { change(it => it.redo()) }
@@ -72,9 +78,9 @@ pub fn deal_again() {
 }
 
 fn change(make_change: pure fn(edit Play)) {
-  before = copy @board
+  (before, trail_before) = (copy @board, copy @play.trail)
   make_change(edit @play)
-  if @board == before { return }
+  if @board == before and @play.trail == trail_before { return }
   save()
   if @is_solved {
     @wins += 1

@@ -4,7 +4,18 @@ import ../space/roll { Roll }
 import ./game
 import ./viewpoint
 
-pub type Shortcut = roll(Roll) | take_out | let_go | explode | walk(Int) | undo | redo | hint
+pub type Shortcut =
+  | roll(Roll)
+  | take_out
+  | let_go
+  | explode
+  | walk(Int)
+  | undo
+  | redo
+  | hint
+  | guess
+  | back_out
+  | keep
 
 pub const commands: List<Command<Shortcut>> = [
   Command { id: :roll(:up), label: "Roll up", keys: "up" },
@@ -19,6 +30,9 @@ pub const commands: List<Command<Shortcut>> = [
   Command { id: :walk(1), label: "Walk round to the right", keys: "d" },
   Command { id: :explode, label: "Explode or close up", keys: "x" },
   Command { id: :hint, label: "Hint", keys: "h" },
+  Command { id: :guess, label: "Guess", keys: "g" },
+  Command { id: :back_out, label: "Back out", keys: "b" },
+  Command { id: :keep, label: "Keep", keys: "k" },
   Command { id: :undo, label: "Undo", keys: "mod+z" },
   Command { id: :redo, label: "Redo", keys: "mod+shift+z" },
 ]
@@ -39,5 +53,8 @@ pub fn press(event: KeyEvent) {
     :undo => game.undo()
     :redo => game.redo()
     :hint => game.take_hint()
+    :guess => game.guess()
+    :back_out => game.back_out()
+    :keep => game.keep()
   }
 }

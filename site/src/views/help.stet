@@ -40,6 +40,32 @@ pub view Help(on.close) {
       <li>"Every puzzle has exactly one solution."</li>
       <li>"A block that's built without a hint earns a gold star, and otherwise a silver one."</li>
     </ul>
+    <h3>"When you have to guess"</h3>
+    <ul class="guesses">
+      <li>
+        "A way is one die, in one slot, lying one way round. The map counts the ways that are left "
+        "for each empty slot, if there are nine or fewer."
+      </li>
+      <li>
+        <strong>"Guess"</strong>
+        " marks the way that the chosen slot's die lies. You can guess again within a guess, and "
+        "each has its number on the map and the block."
+      </li>
+      <li>
+        <strong>"Back out"</strong>
+        " puts every die back as it was at the latest guess, sends the guessed one to the tray, and "
+        "crosses out that way."
+      </li>
+      <li><strong>"Keep"</strong>" ends the latest guess, and moves and crosses out nothing."</li>
+      <li>
+        "A cross-out counts only while the other dice that were in the block are just as they were. "
+        "A die has a cross in the tray if it fits the chosen slot only in crossed-out ways."
+      </li>
+      <li>
+        "Cross-outs are your own opinion, and may be wrong, so you can still set a die that way. "
+        "Guessing isn't a hint, and costs no star."
+      </li>
+    </ul>
     <div class="wide-only">
       <h3>"Keys"</h3>
       <shortcuts.Sheet class="keys" commands={keys.commands}/>

@@ -15,11 +15,7 @@ pub view Toolbar() {
     <Tool label="Redo" disabled={not game.play.history.can_redo()} on.click={game.redo()}>
       <Icon name={icons.redo_2}/>
     </Tool>
-    <Tool
-      label="Start over"
-      disabled={game.board == game.play.deal.start}
-      on.click={game.start_over()}
-    >
+    <Tool label="Start over" disabled={game.play.is_as_dealt()} on.click={game.start_over()}>
       <Icon name={icons.eraser}/>
     </Tool>
     <Tool label="New dice" on.click={await ask_for_new_dice()}><Icon name={icons.dices}/></Tool>

@@ -5,7 +5,7 @@
   box-sizing: border-box;
   height: var(--tray-height);
   margin: 0;
-  padding: 8px 12px;
+  padding: 4px 12px;
   overflow: auto hidden;
   list-style: none;
   outline: none;
@@ -53,5 +53,6 @@ button :global(canvas) { width: 100%; max-width: var(--tray-die); aspect-ratio: 
 .carried :global(canvas) { width: 96px; height: 96px }
 
 @media (max-width: 820px) {
+  .tray { padding-block: 2px }
   li { min-width: 54px }
 }
