@@ -1,6 +1,11 @@
-.plan { display: grid; gap: 8px; justify-items: start }
+.plan { display: grid; grid-template-columns: repeat(3, auto); color: var(--faint); font-size: 11px; line-height: 1 }
 
-.layer { display: flex; align-items: center; gap: 7px; color: var(--faint); font-size: 12px }
+.layer { display: grid; grid-area: auto / 1 / auto / -1; grid-template-columns: subgrid; align-items: center }
+.layer + .layer { margin-top: 8px }
+.layer-name { margin-right: 6px; color: var(--gold); white-space: nowrap }
+.letters { grid-column: 3; grid-auto-flow: column; grid-auto-columns: var(--plan-cell); margin-bottom: 4px }
+.row-numbers { grid-auto-rows: var(--plan-cell); padding-inline: 5px; border-left: 1px solid #3c6664 }
+.letters, .row-numbers { display: grid; place-items: center; gap: 2px }
 
 .slots {
   display: grid;
@@ -30,3 +35,11 @@ button {
 .disagreeing { background: #c81e32; color: white }
 .pointed { box-shadow: 0 0 0 1.5px white }
 button[aria-pressed="true"] { box-shadow: 0 0 0 1px var(--felt), 0 0 0 3px var(--gold); z-index: 1 }
+
+@media (max-width: 820px) {
+  .plan { font-size: 9px }
+  .layer + .layer { margin-top: 6px }
+  .layer-name { margin-right: 2px }
+  .row-numbers { padding-inline: 3px }
+  .long { display: none }
+}

@@ -7,21 +7,31 @@ import ../rules/shape { Shape }
 
 pub view Plan() {
   live shape = game.board.puzzle.shape
-  live layers = (@shape.cells.map(cell => Int(cell.y)).max() else 0) + 1
+  live layers = span_of(@shape.cells.map(cell => Int(cell.y)))
+  live columns = span_of(@shape.cells.map(cell => Int(cell.x)))
 
   <div class="plan" role="group" aria-label="Slots, by layer">
+    <div class="letters" aria-hidden="true">
+      for x in 0..@columns { <span>{words.column_letter(x)}</span> }
+    </div>
     for layer in reverse 0..@layers {
+      slots = @shape.slots().filter(slot => @shape.cells[slot].y == layer)
       <div class="layer">
-        <span aria-hidden="true">{layer + 1}</span>
+        <span class="layer-name" aria-hidden="true">
+          "L"<span class="long">"ayer "</span>{layer + 1}
+        </span>
+        <div class="row-numbers" aria-hidden="true">
+          for z in 0..span_of(slots.map(slot => Int(@shape.cells[slot].z))) { <span>{z + 1}</span> }
+        </div>
         <div class="slots">
-          for slot in @shape.slots() if @shape.cells[slot].y == layer {
-            <SlotButton shape={@shape} slot={slot}/>
-          }
+          for slot in slots { <SlotButton shape={@shape} slot={slot}/> }
         </div>
       </div>
     }
   </div>
 }
+
+fn span_of(coordinates: [Int]) -> Int { (coordinates.max() else 0) + 1 }
 
 // The slot that's under an event of another element, such as a die that's being dragged.
 pub fn slot_beneath(event: PointerEvent) -> Int? {
