@@ -11,6 +11,7 @@
   --gold: #f0c868;
   --good: #4fd6a0;
   --bad: #ff7580;
+  --guess: #5b3df0;
   --ivory: #f8f2e1;
   --stone: #a9bac8;
   --font-heading: "Iowan Old Style", "Palatino Linotype", Palatino, Georgia, serif;

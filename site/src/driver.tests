@@ -29,8 +29,17 @@ pub fn tray(tab: BrowserTab) -> List<Text> {
   tab.texts(css(".tray button")).map(it => it.replace(" ", ""))
 }
 
-pub fn state_of(tab: BrowserTab, slot: Str) -> Text {
-  tab.attribute(slot, "aria-description") else panic("every slot is described")
+pub fn description_of(tab: BrowserTab, target: Str) -> Text {
+  tab.attribute(target, "aria-description") else panic("every slot and die is described")
+}
+
+// A slot's description begins with its state, and `marks_on` reads the rest from the map.
+pub fn state_of(tab: BrowserTab, slot: Str) -> Text { description_of(tab, slot).cut(',').0 }
+
+// The count of ways and the guess's number that the map shows on a slot. Either may be blank.
+pub fn marks_on(tab: BrowserTab, slot: Str) -> (Text, Text) {
+  button = "[aria-label='{slot}']"
+  (tab.texts(css("{button} .ways")).join(""), tab.texts(css("{button} .guess")).join(""))
 }
 
 // Whether a point of the canvas is within a little of a color.
@@ -73,8 +82,7 @@ pub fn open_level(level: Level) -> BrowserTab {
 
 // The numbers of a die in the tray, in the same order as the net's.
 pub fn faces_in(tab: BrowserTab, die: Str) -> List<Int> {
-  description = tab.attribute(die, "aria-description") else panic("every die is described")
-  description.bytes.filter_map(byte => byte.to_digit(10)).map(digit => Int(digit))
+  description_of(tab, die).bytes.filter_map(byte => byte.to_digit(10)).map(digit => Int(digit))
 }
 
 // Where each face comes from after a roll, while the south wall is in front.

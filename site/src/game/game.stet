@@ -32,6 +32,7 @@ pub var wins = 0
 
 pub live progress = @saved.value
 pub live board = @play.board
+pub live trail = @play.trail
 pub live seams = judge.seams(@board)
 pub live is_solved = judge.is_solved(@board)
 pub live walls = judge.walls(@board)
@@ -78,9 +79,9 @@ pub fn deal_again() {
 }
 
 fn change(make_change: pure fn(edit Play)) {
-  (before, trail_before) = (copy @board, copy @play.trail)
+  (before, trail_before) = (copy @board, copy @trail)
   make_change(edit @play)
-  if @board == before and @play.trail == trail_before { return }
+  if @board == before and @trail == trail_before { return }
   save()
   if @is_solved {
     @wins += 1

@@ -1,6 +1,7 @@
 // The player's guesses, and the ways that they've crossed out. These are only opinions, so they're
 // kept apart from the board, where neither the judge nor a hint can see them.
 import ./board { Board }
+import ./fit { Fit }
 import ./judge
 import ./orientation { Orientation }
 import ./placing { Placing, set_up }
@@ -56,4 +57,12 @@ pub fn Trail.number_at(self, slot: Int) -> Int? {
 // The ways that are crossed out on this board, whether or not they fit.
 pub fn Trail.crossed_ways(self, board: Board) -> List<Way> {
   @cross_outs.filter(it => it.is_in_force(board)).map(it => it.way)
+}
+
+// The fits of an empty slot that aren't crossed out.
+pub fn Trail.fits_left(self, board: Board, slot: Int) -> List<Fit> {
+  require 0 <= slot < board.size()
+
+  crossed = @crossed_ways(board)
+  fit.fits(board, slot).filter(it => not crossed.has(Way { die: it.die, slot, pose: it.pose }))
 }

@@ -1,5 +1,5 @@
-import test_tabs { BrowserTab, css, open_tab, role }
-import ../driver { click_all, faces_in, go_to, net, open_level, set_die, state_of, tray }
+import test_tabs { BrowserTab, css, open_tab }
+import ../driver { click_all, faces_in, go_to, marks_on, open_level, set_die, state_of, tray }
 
 with test_tabs
 
@@ -75,8 +75,13 @@ test "backing out after a reload rolls a die back in the tray, and Undo brings t
   expect faces_in(tab, "Die 12") == [0, 9, 8, 1, 1, 2]
   expect faces_in(tab, "Die 17") == [7, 1, 3, 2, 0, 8]
   expect tab.texts(css(".walls .sum b")) == ["6", "13", "13", "10", "6", "23"]
+  expect marks_on(tab, "Layer 2, B2") == ("1", "")
   tab.click("Undo")
-  expect tray(tab).size == 13 and enabled(tab) == ["Back out", "Keep"]
+  expect tray(tab).size == 13 and marks_on(tab, "Layer 2, B2") == ("", "1")
+  click_all(tab, ["Layer 3, B2", "Take out"])
+  tab.press("escape")
+  click_all(tab, ["Layer 2, B2", "Take out"])
+  expect marks_on(tab, "Layer 2, B2") == ("2", "1")
 }
 
 test "backing out takes back a hint's die, and doesn't forgive the hint" {

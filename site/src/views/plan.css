@@ -15,6 +15,7 @@
 }
 
 button {
+  position: relative;
   display: block;
   min-width: 0;
   min-height: 0;
@@ -35,6 +36,22 @@ button {
 .disagreeing { background: #c81e32; color: white }
 .pointed { box-shadow: 0 0 0 1.5px white }
 button[aria-pressed="true"] { box-shadow: 0 0 0 1px var(--felt), 0 0 0 3px var(--gold); z-index: 1 }
+.ways { color: #d5f7ec }
+
+/* It sits on the corner, since the slot may have a count or a warning too. */
+.guess {
+  position: absolute;
+  inset: -0.5em -0.5em auto auto;
+  z-index: 2;
+  min-width: 1.25em;
+  border-radius: 99px;
+  background: var(--guess);
+  box-shadow: 0 0 0 1px white;
+  color: white;
+  font-size: 0.74em;
+  line-height: 1.25;
+  pointer-events: none;
+}
 
 @media (max-width: 820px) {
   .plan { font-size: 9px }

@@ -43,6 +43,8 @@ pub fn slot_beneath(event: PointerEvent) -> Int? {
 
 view SlotButton(shape: Shape, slot: Int) {
   live state = state_of(slot)
+  live ways = if @state == :vacant { few_ways_left(slot) } else { none }
+  live guess = game.trail.number_at(slot)
 
   <button
     id="slot-{slot}"
@@ -51,7 +53,7 @@ view SlotButton(shape: Shape, slot: Int) {
     style.grid-column="{shape.cells[slot].x + 1}"
     style.grid-row="{shape.cells[slot].z + 1}"
     aria-label={words.slot_name(shape, slot)}
-    aria-description={@state.name}
+    aria-description={description(@state, @ways, @guess)}
     aria-pressed={game.play.chosen_slot() == slot}
     on.click={game.choose_slot(slot)}
     on.pointerenter={game.point_at(slot)}
@@ -60,7 +62,23 @@ view SlotButton(shape: Shape, slot: Int) {
     on.blur={game.point_at(none)}
   >
     if @state == :hopeless { "!" } else if @state == :disagreeing { "≠" }
+    if @ways is some(count) { <span class="ways">{count}</span> }
+    if @guess is some(number) { <span class="guess">{number}</span> }
   </button>
+}
+
+const most_ways_shown = 9
+
+fn few_ways_left(slot: Int) -> Int? {
+  count = game.trail.fits_left(game.board, slot).size
+  if count <= most_ways_shown { count } else { none }
+}
+
+fn description(state: SlotState, ways: Int?, guess: Int?) -> Text {
+  var text = "{state.name}"
+  if ways is some(count) { text.add(", {count.with_noun("way", "ways")} left") }
+  if guess is some(number) { text.add(", guess {number}") }
+  text
 }
 
 type SlotState = vacant | hopeless | given | filled | disagreeing

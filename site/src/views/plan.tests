@@ -1,5 +1,5 @@
 import test_tabs { BoundingBox, css }
-import ../driver { go_to, open_level }
+import ../driver { click_all, description_of, go_to, marks_on, open_level, set_die }
 import ../puzzles/levels { Level }
 
 with test_tabs
@@ -22,4 +22,34 @@ test "each slot of the map is under its letter, and level with its row's number"
       expect tab.name_of(css("#slot-{slot}")).ends_with(", {column_names[column]}{row_names[row]}")
     }
   }
+}
+
+test "an empty slot shows how many ways fit it, if they're few" {
+  tab = open_level(:stairs)
+  expect ["Layer 1, A1", "Layer 2, B1", "Layer 2, A1", "Layer 3, A1"].map(it => marks_on(tab, it).0)
+    == ["2", "2", "", ""]
+  expect description_of(tab, "Layer 1, A1") == "vacant, 2 ways left"
+  expect description_of(tab, "Layer 2, A1") == "vacant"
+}
+
+test "a guess keeps its number beside whatever else its slot comes to show" {
+  tab = open_level(:stairs)
+  click_all(tab, ["Die 6", "Layer 1, A1", "Guess", "Take out"])
+  expect marks_on(tab, "Layer 1, A1") == ("2", "1")
+  expect description_of(tab, "Layer 1, A1") == "vacant, 2 ways left, guess 1"
+  click_all(tab, ["Layer 2, A1", "Guess"])
+  expect driver.state_of(tab, "Layer 1, A1") == "hopeless"
+    and marks_on(tab, "Layer 1, A1") == ("", "1")
+  expect marks_on(tab, "Layer 2, A1") == ("", "2")
+}
+
+test "crossing out a way that doesn't fit takes nothing from the count" {
+  tab = open_level(:stairs)
+  set_die(tab, 4, "Layer 1, A1", [2, 7, 0, 2, 6, 4])
+  set_die(tab, 5, "Layer 2, B1", [0, 1, 6, 1, 5, 8])
+  click_all(tab, ["Guess", "Layer 1, A1", "Take out", "Roll up", "Back out"])
+  expect marks_on(tab, "Layer 2, B1") == ("1", "")
+  expect tab.is_visible("Die 5") and not tab.is_visible("Die 4")
+  tab.click("Layer 1, A1")
+  expect driver.net(tab) == [2, 7, 0, 2, 6, 4]
 }
