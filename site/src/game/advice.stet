@@ -1,13 +1,13 @@
 // The line under the block, which says what's wrong, or else what to do next.
 import ../rules/board { Board }
-import ../rules/fit
+import ../rules/fit { Fit }
 import ../rules/judge { Wall }
 import ../rules/shape { Shape }
 import ./hint { Hint }
 import ./play { Play }
 import ./words
 
-pub type Tone = guide | hint | mistake | hopeless | solved
+pub type Tone = guide | hint | mistake | hopeless | crossed | solved
 
 pub data Note { tone: Tone, text: Text }
 
@@ -28,6 +28,7 @@ pub fn notes(play: Play, hopeless: [Int], is_open: Bool) -> List<Note> {
     found.push(Note { tone: :hopeless, text: warning(play.board.puzzle.shape, hopeless) })
   }
 
+  if crossing(play) is some(text) { found.push(Note { tone: :crossed, text }) }
   if found.is_empty() { found.push(Note { tone: :guide, text: next_step(play) }) }
   found
 }
@@ -70,6 +71,20 @@ fn warning(shape: Shape, hopeless: [Int]) -> Text {
   "{slots} hopeless: no remaining die fits in any way."
 }
 
+// What the player has crossed out at the chosen slot. That's only their opinion, so it never makes
+// a slot hopeless.
+fn crossing(play: Play) -> Text? {
+  if play.chosen_way() is some(way) and play.trail.crossed_ways(play.board).has(way) {
+    return "This way was crossed out."
+  }
+
+  slot = try play.chosen_empty_slot()
+  (fits, left) = (fit.fits(play.board, slot), play.trail.fits_left(play.board, slot))
+  if left.size == fits.size { return none }
+  if left.is_empty() { return "{tally(fits)} Every way is crossed out." }
+  "{tally(fits)} {(fits.size - left.size).with_noun("way is", "ways are")} crossed out."
+}
+
 fn next_step(play: Play) -> Text {
   match play.focus {
     :nothing if play.board == play.deal.start =>
@@ -85,10 +100,12 @@ fn next_step(play: Play) -> Text {
 // This helps the player to find the slots that are worth working on first.
 fn prospects(board: Board, slot: Int) -> Text {
   fits = fit.fits(board, slot)
-  if fits.size == 1 {
-    return "Just one die fits here, in just one way. Which is it?"
-  }
+  prompt = if fits.size == 1 { "Which is it?" } else { "Try one, or look for a tighter slot." }
+  "{tally(fits)} {prompt}"
+}
 
+fn tally(fits: [Fit]) -> Text {
+  if fits.size == 1 { return "Just one die fits here, in just one way." }
   dice = Set.of(fits.map(it => it.die)).size
-  "{dice.with_noun("die fits", "dice fit")} here, in {fits.size} ways. Try one, or look for a tighter slot."
+  "{dice.with_noun("die fits", "dice fit")} here, in {fits.size} ways."
 }

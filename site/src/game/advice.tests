@@ -45,3 +45,24 @@ test "the chosen die isn't blamed for another's disagreement" {
   play.place(2, 2)
   expect texts(play) == ["1 pair of faces disagrees. Explode the block to see where."]
 }
+
+test "no mistake, warning or hint crowds out what was crossed out" {
+  var play = new_play()
+  play.place(1, 2)
+  play.guess()
+  play.back_out()
+  play.choose_die(1)
+  expect texts(play) == [
+    "1 pair of faces disagrees. Roll the die, or try another.",
+    "Layer 1, B1 is hopeless: no remaining die fits in any way.",
+    "This way was crossed out.",
+  ]
+
+  play.start_over()
+  play.place(1, 1)
+  play.guess()
+  play.back_out()
+  expect texts(play) == ["Just one die fits here, in just one way. Every way is crossed out."]
+  play.take_hint()
+  expect texts(play) == ["That die goes there, just as it lies.", "This way was crossed out."]
+}

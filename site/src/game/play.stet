@@ -52,6 +52,10 @@ pub fn Play.can_roll(self) -> Bool { @chosen_die() is some(die) and @board.can_m
 
 pub fn Play.can_take_out(self) -> Bool { @can_roll() and @focus is :slot(_) }
 
+pub fn Play.chosen_empty_slot(self) -> Int? {
+  if @chosen_die() is none { @chosen_slot() } else { none }
+}
+
 // The way that the chosen slot's die lies, if it's one of the player's.
 pub fn Play.chosen_way(self) -> Way? { way_in(@board, try @chosen_slot()) }
 

@@ -66,3 +66,11 @@ pub fn Trail.fits_left(self, board: Board, slot: Int) -> List<Fit> {
   crossed = @crossed_ways(board)
   fit.fits(board, slot).filter(it => not crossed.has(Way { die: it.die, slot, pose: it.pose }))
 }
+
+// The dice that fit an empty slot, but only in ways that are crossed out.
+pub fn Trail.crossed_dice(self, board: Board, slot: Int) -> List<Int> {
+  require 0 <= slot < board.size()
+
+  (fits, left) = (fit.fits(board, slot), @fits_left(board, slot))
+  board.tray().filter(die => fits.any(it => it.die == die) and not left.any(it => it.die == die))
+}

@@ -16,4 +16,5 @@ p :global(svg) { flex: none }
 .note-hint { background: #3d3a1c; color: #ffeab3 }
 .note-mistake { background: #541b24; color: #ffd3d6 }
 .note-hopeless { background: #54330c; color: #ffdcae }
+.note-crossed { background: #312a6e; color: #e2dcff }
 .note-solved { background: #124b3a; color: #c2f7df }

@@ -12,6 +12,7 @@ pub view Status() {
           :hint => <Icon name={icons.lightbulb}/>
           :mistake => <Icon name={icons.circle_x}/>
           :hopeless => <Icon name={icons.triangle_alert}/>
+          :crossed => <Icon name={icons.flag_off}/>
           :solved => <Icon name={icons.circle_check}/>
         }
         {note.text}

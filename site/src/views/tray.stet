@@ -1,4 +1,5 @@
 // The dice that are still to be placed.
+import icons { Icon }
 import extra/gestures
 import ../game/game
 import ../game/viewpoint
@@ -13,6 +14,9 @@ import ../space/vector { Point }
 import ./die_canvas { DieCanvas }
 import ./plan
 import ./stage
+
+live crossed_dice =
+  game.play.chosen_empty_slot().map(slot => game.trail.crossed_dice(game.board, slot)) else []
 
 pub view Tray() {
   <ul class="tray" aria-label="Tray" tabindex="-1">
@@ -29,6 +33,7 @@ view TrayDie(die: Int) {
   var carried_to: Point? = none
   var was_dragged = false
   live is_held = game.play.focus == :hand(die)
+  live is_crossed = @crossed_dice.has(die)
   live angle = angle_facing(viewpoint.front, Angle {})
   live picture = DiePicture {
     die: game.board.puzzle.dice[die],
@@ -65,7 +70,7 @@ view TrayDie(die: Int) {
   <button
     class="plain"
     aria-label={words.die_name(die)}
-    aria-description={words.faces_of(game.board, die)}
+    aria-description="{words.faces_of(game.board, die)}{if @is_crossed { ", crossed out" } else { "" }}"
     aria-pressed={@is_held}
     on.pointerdown={
       @was_dragged = false
@@ -82,6 +87,7 @@ view TrayDie(die: Int) {
   >
     <DieCanvas picture={@picture} angle={@angle} width={72.0} aria-hidden="true"/>
     <Numbers die={@picture.die}/>
+    if @is_crossed { <span class="cross"><Icon name={icons.x}/></span> }
   </button>
   if @carried_to is some(point) and @is_held and not is_previewed() {
     <div class="carried" style.left="{point.x}px" style.top="{point.y}px">
