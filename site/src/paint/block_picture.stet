@@ -5,9 +5,10 @@ import ../rules/side { Side }
 import ../space/vector { Vector }
 import ./confetti { paint_confetti }
 import ./die_picture { paint_die }
+import ./guess_picture
 import ./pen { Pen }
 import ./scene { Scene }
-import ./seam_picture
+import ./seam_picture { Label }
 import ./slot_picture
 import ./table_picture
 
@@ -25,20 +26,23 @@ pub fn paint_block(pen: Pen, scene: Scene) {
   }
 
   // The signs go over everything, so that no die can hide one.
+  labels = if scene.is_open() { scene.labels() } else { [] }
+  badges = scene.badges(labels)
+  for badge in badges { guess_picture.paint_leader(pen, layout, badge) }
   for slot in scene.hopeless_slots {
     slot_picture.paint_warning(pen, layout.camera, layout.centers[slot])
   }
 
-  if scene.is_open() { paint_labels(pen, scene) }
+  paint_labels(pen, scene, labels)
+  for badge in badges { guess_picture.paint_badge(pen, badge) }
   if scene.motion.cheer > 0.0 {
     reach = layout.table_radius * layout.camera.scale
     paint_confetti(pen, layout.camera, reach, 1.0 - scene.motion.cheer)
   }
 }
 
-fn paint_labels(pen: Pen, scene: Scene) {
+fn paint_labels(pen: Pen, scene: Scene, labels: [Label]) {
   pen.global_alpha = scene.motion.openness
-  labels = scene.labels()
   for label in labels { seam_picture.paint_leader(pen, scene.layout, label) }
   for label in labels { seam_picture.paint_label(pen, scene.layout.camera, label) }
   pen.global_alpha = 1

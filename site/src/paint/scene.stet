@@ -5,8 +5,10 @@ import ../rules/judge { Seam }
 import ../rules/side { Side }
 import ../space/layout { Layout }
 import ../space/motion { Motion }
+import ../space/patch { Patch }
 import ../space/vector { toward }
 import ./die_picture { DiePicture }
+import ./guess_picture { Badge }
 import ./seam_picture { Label }
 import ./slot_picture { SlotLook }
 
@@ -14,6 +16,7 @@ pub data Scene {
   board: Board,
   seams: List<Seam>,
   hopeless_slots: List<Int>,
+  guessed_slots: List<Int> = [],  // In the order that they were guessed.
   lit_wall: Side?,
   layout: Layout,
   motion: Motion,
@@ -73,11 +76,14 @@ fn Scene.tint(self, slot: Int, side: Side) -> Literal? {
   if disagrees and @is_open() { "rgb(255 60 70 / 0.42)" } else { none }
 }
 
+fn Scene.warning_patches(self) -> List<Patch> {
+  @hopeless_slots.map(slot => slot_picture.warning_patch(@layout.camera, @layout.centers[slot]))
+}
+
 // A label for each pair of faces that disagree. Each keeps clear of the warning signs and the other
 // labels, if the canvas has room.
 pub fn Scene.labels(self) -> List<Label> {
-  var taken =
-    @hopeless_slots.map(slot => slot_picture.warning_patch(@layout.camera, @layout.centers[slot]))
+  var taken = @warning_patches()
   var labels = List<Label>()
   for seam in @seams {
     if seam.agrees() { continue }
@@ -88,6 +94,21 @@ pub fn Scene.labels(self) -> List<Label> {
   }
 
   labels
+}
+
+// A badge for each guess. Each keeps clear of the warning signs, the labels that are showing and
+// the other badges, if the canvas has room.
+pub fn Scene.badges(self, labels: [Label]) -> List<Badge> {
+  var taken = @warning_patches() + labels.map(label => label.patch)
+  var badges = List<Badge>()
+  for at, slot in @guessed_slots {
+    wanted = guess_picture.badge_patch(@layout, slot)
+    patch = wanted.clear_of(taken, @layout.canvas) else wanted
+    taken.push(patch)
+    badges.push(Badge { number: at + 1, slot, patch })
+  }
+
+  badges
 }
 
 pub fn Scene.look(self, slot: Int) -> SlotLook {

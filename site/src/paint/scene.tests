@@ -92,7 +92,8 @@ pub fn exploded(board: Board, layout: Layout) -> Scene {
 
 fn check_labels(board: Board, angle: Angle, canvas: Point) {
   (plain, layout) = (Model.of(board), Layout(board.puzzle.shape, angle, 1.95, canvas))
-  scene = exploded(board, layout)
+  guessed_slots = board.puzzle.shape.slots().filter(slot => board.can_change(slot)).reversed()
+  scene = Scene { ..exploded(board, layout), guessed_slots }
   labels = scene.labels()
   expect labels.map(it => (it.seam.slot, it.seam.other)).sorted() == plain.disagreements()
 
@@ -107,6 +108,16 @@ fn check_labels(board: Board, angle: Angle, canvas: Point) {
     home = Patch { ..label.patch, middle: layout.camera.project(between) }
     expect label.patch == home or not is_in_sight(home, others, canvas)
     others.push(label.patch)
+  }
+
+  // With every loose slot guessed, each badge is in sight too, and on its slot if it can be.
+  badges = scene.badges(labels)
+  expect badges.size == guessed_slots.size
+  for at, badge in badges {
+    expect badge.number == at + 1 and is_in_sight(badge.patch, others, canvas)
+    home = Patch { ..badge.patch, middle: layout.camera.project(layout.centers[guessed_slots[at]]) }
+    expect badge.patch == home or not is_in_sight(home, others, canvas)
+    others.push(badge.patch)
   }
 }
 

@@ -21,6 +21,7 @@ live block_scene = Scene {
   board: game.board,
   seams: game.seams,
   hopeless_slots: game.hopeless_slots,
+  guessed_slots: game.trail.guesses.map(guess => guess.way.slot),
   lit_wall: viewpoint.lit_wall,
   layout: @block_layout,
   motion: viewpoint.shown,

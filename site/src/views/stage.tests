@@ -112,3 +112,25 @@ test "a click on a marker at the back chooses its slot, and not one whose marker
   click_block(tab, marker)
   expect tab.texts(css(".caption")) == ["Layer 1, A1"]
 }
+
+// Whether a guess's badge is in the middle of a slot of the largest block.
+fn has_badge(tab: BrowserTab, slot: Int) -> Bool {
+  wait(100ms)
+  middle =
+    (face_point(tab, :monolith, slot, :top) + face_point(tab, :monolith, slot, :bottom)) / 2.0
+  [-9.0, 9.0].all(x => is_painted(tab, middle + Point { x }, (91, 61, 240)))
+}
+
+test "a guess has a badge on the block until it ends, even if it's buried or its die has gone" {
+  tab = driver.open_level(:monolith)
+  driver.click_all(tab, ["Die 12", "Layer 2, B2"])
+  expect not has_badge(tab, 13)
+  driver.click_all(tab, ["Guess", "Die 17", "Layer 3, C1", "Guess"])
+  expect has_badge(tab, 13) and has_badge(tab, 20)
+  tab.click("Keep")
+  expect has_badge(tab, 13) and not has_badge(tab, 20)
+  driver.click_all(tab, ["Take out", "Die 17", "Layer 2, B2", "Take out"])
+  expect has_badge(tab, 13)
+  tab.click("Back out")
+  expect not has_badge(tab, 13)
+}
