@@ -25,6 +25,8 @@ pub fn paint_block(pen: Pen, scene: Scene) {
     }
   }
 
+  if scene.focus is :slot(slot) { show_through(pen, scene, slot) }
+
   // The signs go over everything, so that no die can hide one.
   labels = if scene.is_open() { scene.labels() } else { [] }
   badges = scene.badges(labels)
@@ -38,6 +40,14 @@ pub fn paint_block(pen: Pen, scene: Scene) {
   if scene.motion.cheer > 0.0 {
     reach = layout.table_radius * layout.camera.scale
     paint_confetti(pen, layout.camera, reach, 1.0 - scene.motion.cheer)
+  }
+}
+
+// The chosen slot has to be plain from any angle. A die that's in full view already has its halo.
+fn show_through(pen: Pen, scene: Scene, slot: Int) {
+  hidden_sides = scene.layout.hidden_sides(scene.board, slot)
+  if scene.board.occupants[slot] is none or not hidden_sides.is_empty() {
+    slot_picture.paint_outline(pen, scene.layout.camera, scene.layout.centers[slot], hidden_sides)
   }
 }
 

@@ -50,6 +50,25 @@ pub fn paint_marker(pen: Pen, camera: Camera, center: Vector, look: SlotLook) {
   }
 }
 
+// Traces a slot's edges over whatever is in front of it, and washes its hidden sides with gold.
+pub fn paint_outline(pen: Pen, camera: Camera, center: Vector, hidden_sides: [Side]) {
+  for side in hidden_sides {
+    pen.begin_path()
+    trace_square(pen, camera, face_of(center, 1.0, side))
+    pen.fill_style = "hsl(45 100% {34.0 + 26.0 * camera.light_on(toward(side))}% / 0.55)"
+    pen.fill()
+  }
+
+  pen.begin_path()
+  for side in front_sides(camera) { trace_square(pen, camera, face_of(center, 1.0, side)) }
+  width = (camera.scale * 0.04).clamp(2.5, 4.0)
+  for (color, extra) in [("#3a1c00", 2.0), ("#ffc233", 0.0)] {
+    pen.line_width = width + extra
+    pen.stroke_style = color
+    pen.stroke()
+  }
+}
+
 fn warning_half_width(camera: Camera) -> F64 { (camera.scale * 0.17).clamp(8.0, 22.0) }
 
 pub fn warning_patch(camera: Camera, center: Vector) -> Patch {
@@ -66,6 +85,11 @@ pub fn paint_warning(pen: Pen, camera: Camera, center: Vector) {
   pen.line_to(middle.x + half, middle.y + half * 0.7)
   pen.line_to(middle.x - half, middle.y + half * 0.7)
   pen.close_path()
+
+  // The dark rim shows against the chosen slot's gold.
+  pen.stroke_style = "#3a1c00"
+  pen.line_width = half * 0.3 + 2.0
+  pen.stroke()
   pen.fill_style = "#ff9f38"
   pen.stroke_style = "#ff9f38"
   pen.line_width = half * 0.3

@@ -1,8 +1,9 @@
 // Where each part of a block is drawn, and which slot a point of the canvas picks.
 import ../rules/board { Board }
 import ../rules/shape { Shape }
+import ../rules/side { Side }
 import ./camera { Angle, Camera }
-import ./vector { Point, Vector }
+import ./vector { Point, Vector, toward }
 
 // The edge of the small cube that marks an empty slot, and of the unseen one that takes near
 // misses.
@@ -57,6 +58,18 @@ pub fn Layout.slot_at(self, board: Board, point: Point, is_placing: Bool = false
   solid = @nearest_hit(board, point, target_edge) else return outermost
   is_passed_over = board.occupants[solid] is not none and (is_placing or board.is_fixed[solid])
   if is_passed_over { outermost } else { solid }
+}
+
+// The sides of a slot that are turned to the viewer, but have another's die in front of their
+// middle.
+pub fn Layout.hidden_sides(self, board: Board, slot: Int) -> List<Side> {
+  Side.all.filter(side => {
+    middle = @camera.project(@centers[slot] + toward(side) * 0.5)
+    @camera.nearness(toward(side)) > 0.0
+      and @nearest_hit(board, middle, 0.0) is some(seen)
+      and board.occupants[seen] is not none
+      and @camera.nearness(@centers[seen]) > @camera.nearness(@centers[slot])
+  })
 }
 
 fn Layout.nearest_hit(self, board: Board, point: Point, empty_edge: F64) -> Int? {

@@ -40,3 +40,10 @@ test "every block fits its canvas from any angle" (
     }
   }
 }
+
+test "a side is hidden by a die in front of it, and not by an empty slot or a die behind" {
+  layout = Layout(Shape("## #."), Angle {}, 1.0, Point { x: 600.0, y: 400.0 })
+  expect layout.hidden_sides(samples.step_with([0, 1, 2]), 0) == [:top, :east]
+  expect layout.hidden_sides(samples.step_with([1]), 0) == [:east]
+  expect layout.hidden_sides(samples.step_with([0, 2]), 1).is_empty()
+}

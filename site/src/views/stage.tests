@@ -2,7 +2,10 @@ import test_tabs { BrowserTab, css, open_tab, wait }
 import ../driver { block, click_block, face_point, is_painted, state_of }
 import ../puzzles/levels { Level }
 import ../rules/shape { Shape }
+import ../rules/side { Side }
 import ../space/camera { Angle }
+import ../space/roll { angle_facing }
+import ../space/vector { Vector }
 
 with test_tabs
 
@@ -133,4 +136,36 @@ test "a guess has a badge on the block until it ends, even if it's buried or its
   expect has_badge(tab, 13)
   tab.click("Back out")
   expect not has_badge(tab, 13)
+}
+
+// How many of the eight corners of the largest block's middle slot are traced in gold.
+fn gold_corners(tab: BrowserTab, angle: Angle) -> Int {
+  wait(100ms)
+  box = tab.bounding_box(block())
+  room = Point { x: box.width, y: box.height }
+  camera = Layout(Shape(Level.monolith.plan), angle, 1.0, room).camera
+  corners = List.filled_by(8, at => Vector {
+    x: F64(at % 2) - 0.5,
+    y: F64(at / 2 % 2) - 0.5,
+    z: F64(at / 4) - 0.5,
+  })
+
+  corners.count(corner => is_painted(tab, camera.project(corner), (255, 194, 51)))
+}
+
+test "a buried slot that's chosen is outlined from every side, with or without its die" {
+  set_time_limit(2m)
+  tab = driver.open_level(:monolith)
+  for _ in 0..each(0, 14) { tab.press("h") }
+  tab.press("escape")
+  var angle = Angle {}
+  expect gold_corners(tab, angle) == 0
+  tab.click("Layer 2, B2")
+  for wall in Side.all {
+    tab.click(css(".wall-{wall.name}"))
+    angle = angle_facing(wall, angle)
+
+    // The eighth corner is behind the slot itself.
+    expect gold_corners(tab, angle) >= 7
+  }
 }
