@@ -90,6 +90,7 @@ main {
 .opener { min-width: 7.5em }
 .shelf { grid-area: shelf; border-top: 1px solid var(--line); background: var(--panel) }
 .rail { display: flex; align-items: center; justify-content: end; gap: 8px; padding: 6px 12px 0 }
+.legend { margin: 0 auto 0 0; color: var(--faint); font-size: var(--net-text); line-height: 1.2 }
 
 aside {
   grid-area: hand;

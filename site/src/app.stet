@@ -37,7 +37,10 @@ view Page() {
         <div class="advice"><Status/></div>
       </div>
       <div class="shelf">
-        <div class="rail"><GuessButtons/></div>
+        <div class="rail">
+          if not game.is_solved { <p class="legend">"Each column of numbers is two opposite faces."</p> }
+          <GuessButtons/>
+        </div>
         if game.is_solved {
           <Victory on.choose_level={@is_choosing_level = true}/>
         } else {

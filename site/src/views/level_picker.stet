@@ -60,7 +60,7 @@ view LevelCard(level: Level, ...button) {
   >
     <canvas key={@medal} aria-hidden="true" on.mount={draw(element)}></canvas>
     <strong>"{level.number()}. {level.title}"</strong>
-    <small>"{@shape.size()} dice"</small>
+    <small>"Block of {@shape.size()}"</small>
     <span class="badge-place"><MedalMark medal={@medal}/></span>
   </button>
 }

@@ -93,3 +93,10 @@ test "a level that this version doesn't know costs no other level its star" {
   expect tab.is_visible("2 of 12 built") and state_of(tab, "Step") == "Built without a hint"
   expect (tab.stored(:unsent, "block-of-dice.replaced") else "").contains(levels)
 }
+
+test "the list of levels gives each block's size" {
+  tab = open_tab("/")
+  tab.click("1. Corner")
+  expect tab.texts(css(".levels small"))
+    == [8, 3, 4, 6, 7, 8, 8, 12, 14, 14, 16, 27].map(size => "Block of {size}")
+}

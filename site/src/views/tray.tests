@@ -127,3 +127,11 @@ test "each slot on the map shows its needs to a carried die, and takes it unless
 
   expect tray(tab).is_empty()
 }
+
+test "the tray says what a column of numbers is, for as long as there's a tray" {
+  tab = open_tab("/")
+  legend = "Each column of numbers is two opposite faces."
+  expect tab.is_visible(legend)
+  tab.click("Hint")
+  expect not tab.is_visible(legend)
+}
