@@ -117,16 +117,16 @@ aside {
     --tray-die: 42px;
     --plan-cell: 17px;
     --pad-button: 36px;
-    --pad-die: clamp(64px, 22vw, 120px);
+    --pad-die: clamp(64px, min(22vw, 13dvh), 120px);
     --pad-gap: 1px;
     --net-cell: clamp(36px, 11.5vw, 64px);
-    --net-face: clamp(30px, 8.6vw, 44px);
+    --net-face: clamp(26px, min(8.6vw, 4.1dvh), 44px);
     --net-gap: 14px;
     --net-text: 10px;
-    --note-text: 12px;
+    --note-text: clamp(11px, 3vw, 12px);
   }
 
-  .page { min-height: 660px }
+  .page { min-height: 640px }
   .page > header { gap: 4px; padding: 4px 8px }
   .level { padding-inline: 10px }
   .tools { gap: 0 }
@@ -135,18 +135,18 @@ aside {
   main { grid-template: "totals" auto "scene" minmax(0, 1fr) "shelf" auto "hand" auto / minmax(0, 1fr) }
 
   .totals { padding: 6px 6px 0 }
-  .stage { inset: 30px 0 36px 52px }
-  .map { top: 8px; left: 8px }
+  .stage { inset: 30px 0 30px 52px }
+  .map { top: 4px; left: 6px }
   .view-buttons { top: 6px; right: 6px; gap: 0 }
   .opener { min-width: 0 }
-  .advice { inset: auto 6px 4px }
+  .advice { inset: auto 4px 3px }
   .rail { padding: 3px 6px 0 }
   .rules { display: none }
 
   aside {
     grid-auto-flow: column;
     justify-content: space-evenly;
-    padding: 4px 2px 6px;
+    padding: 2px;
     border-top: 1px solid var(--line);
     border-left: 0;
   }

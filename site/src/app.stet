@@ -38,7 +38,9 @@ view Page() {
       </div>
       <div class="shelf">
         <div class="rail">
-          if not game.is_solved { <p class="legend">"Each column of numbers is two opposite faces."</p> }
+          if not game.is_solved {
+            <p class="legend">"Each column of numbers is two opposite faces."</p>
+          }
           <GuessButtons/>
         </div>
         if game.is_solved {

@@ -1,5 +1,7 @@
 import test_tabs { css, open_blank_tab, open_tab }
 import ./driver { block, click_block, face_point, state_of, tray }
+import ./paint/scene { smallest_canvas }
+import ./puzzles/levels { Level }
 import ./space/vector { Point }
 
 with test_tabs
@@ -40,6 +42,39 @@ test "the largest level fits a phone, with the block, the tray and the rolls all
   for target in ["Help", "Explode", "Roll down", css(".face-north"), css(".face-bottom")] {
     box = tab.bounding_box(target)
     expect box.x + box.width <= 360.0 and box.y + box.height <= 740.0
+  }
+}
+
+test "the largest level's dice all fit the tray of a laptop's window" {
+  tab = driver.open_level(:monolith)
+  tab.resize(1280, 800)
+  (shelf, dice) = (tab.bounding_box(css(".tray")), tab.bounding_boxes(css(".tray button")))
+  expect dice.size == 15
+  expect dice.all(die => shelf.x <= die.x and die.x + die.width <= shelf.x + shelf.width)
+  expect shelf.y + shelf.height <= 800.0
+}
+
+test "on a short screen, every control is in sight and clear of the others" {
+  set_time_limit(2m)
+  (width, height) = each((360, 640), (320, 640), (800, 640), (1280, 600), (1280, 800))
+  tab = open_tab("/")
+  tab.resize(width, height)
+  for (level, slot) in [(Level.viaduct, "Layer 2, C2"), (Level.monolith, "Layer 3, B2")] {
+    driver.go_to(tab, level)
+    tab.click(css(".tray li:first-child button"))
+    driver.click_all(tab, [slot, "Guess", "Back out"])
+    tab.click(css(".tray li:first-child button"))
+    expect tab.count(css(".notes p")) == 3
+    parts = ".page > header button, .walls button, .plan, .view-buttons, .notes p, .legend"
+    boxes = tab.bounding_boxes(css("{parts}, .guessing button, .tray, .pad button, .net"))
+    for at, box in boxes {
+      expect box.x >= 0.0 and box.x + box.width <= F64(width) and box.y + box.height <= F64(height)
+      expect not boxes[..at].any(other => other.overlaps(box))
+    }
+
+    expect tab.bounding_boxes(css(".need")).all(tag => tag.y + tag.height <= F64(height))
+    canvas = tab.bounding_box(block())
+    expect canvas.width >= smallest_canvas.x and canvas.height >= smallest_canvas.y
   }
 }
 

@@ -18,3 +18,9 @@ p :global(svg) { flex: none }
 .note-hopeless { background: #54330c; color: #ffdcae }
 .note-crossed { background: #312a6e; color: #e2dcff }
 .note-solved { background: #124b3a; color: #c2f7df }
+
+/* Three notes have to fit between the map and the tray. */
+@media (max-width: 820px) {
+  .notes { gap: 2px }
+  p { gap: 5px; padding: 2px 8px }
+}

@@ -12,7 +12,7 @@
   scrollbar-width: thin;
 }
 
-li { flex: 0 1 84px; min-width: 60px; margin: 0 }
+li { flex: 0 1 84px; min-width: 54px; margin: 0 }
 
 .none-left { flex: auto; align-self: center; color: var(--faint); text-align: center }
 
@@ -68,5 +68,4 @@ button :global(canvas) { width: 100%; max-width: var(--tray-die); aspect-ratio: 
 
 @media (max-width: 820px) {
   .tray { padding-block: 2px }
-  li { min-width: 54px }
 }
