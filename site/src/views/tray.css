@@ -17,7 +17,6 @@ li { flex: 0 1 84px; min-width: 54px; margin: 0 }
 .none-left { flex: auto; align-self: center; color: var(--faint); text-align: center }
 
 button {
-  position: relative;
   display: grid;
   justify-items: center;
   align-content: center;
@@ -50,18 +49,9 @@ button :global(canvas) { width: 100%; max-width: var(--tray-die); aspect-ratio: 
   line-height: 1.15;
 }
 
-.cross {
-  position: absolute;
-  inset: 4px 0 auto auto;
-  display: grid;
-  padding: 2px;
-  border-radius: 50%;
-  background: var(--guess);
-  box-shadow: 0 0 0 1px white;
-  color: white;
-}
-
-.cross :global(svg) { width: 16px; height: 16px; stroke-width: 3.5 }
+.cross { display: grid; width: 100%; max-width: var(--tray-die); color: var(--guess) }
+.cross :global(svg) { width: 100%; height: auto; stroke-width: 2.4; filter: drop-shadow(0 0 1px white) }
+.cross, button :global(canvas) { grid-area: 1 / 1 }
 
 .carried { position: fixed; z-index: 5; translate: -50% -50%; pointer-events: none }
 .carried :global(canvas) { width: 96px; height: 96px }
