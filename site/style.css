@@ -127,10 +127,10 @@ aside {
   }
 
   .page { min-height: 640px }
-  .page > header { gap: 4px; padding: 4px 8px }
-  .level { padding-inline: 10px }
+  .page > header { gap: 4px; padding: 0 8px }
+  .level { min-height: 32px; padding: 0 10px }
   .tools { gap: 0 }
-  .tool { min-width: 0; padding-inline: clamp(4px, 1.7vw, 10px) }
+  .tool { min-width: 0; min-height: 40px; padding-inline: clamp(4px, 1.7vw, 10px) }
 
   main { grid-template: "totals" auto "scene" minmax(0, 1fr) "shelf" auto "hand" auto / minmax(0, 1fr) }
 

@@ -5,7 +5,7 @@
   align-items: center;
   justify-content: center;
   gap: 6px 14px;
-  height: var(--tray-height);
+  min-height: var(--tray-height);
   animation: rise 0.5s ease-out;
 }
 
