@@ -3,9 +3,9 @@ import extra/undo { History }
 import ../puzzles/dealer { Deal }
 import ../rules/board { Board }
 import ../rules/judge
-import ../rules/placing { Placing, placings_of, set_up }
+import ../rules/placing { Placing, is_noted, placings_of, set_up }
 import ../rules/side { Side }
-import ../rules/trail { CrossOut, Guess, Trail, Way, way_in }
+import ../rules/trail { CrossOut, Guess, Trail, Way, is_backed_out, way_in }
 import ./hint { Hint }
 
 // A die in the hand is still in the tray, as far as the board knows.
@@ -22,11 +22,18 @@ pub type Play {
 }
   // The given dice never move.
   claim @board.keeps_givens(@deal.start)
+  // A finished block has no guesses or cross-outs, and no guess is on a given die.
+  claim @trail.suits(@board)
   // No move changes the puzzle or forgives a hint, and only a hint counts as one.
   claim every method {
     identical(@deal, old @deal) and @hints_used >= old @hints_used
   }
   claim every method except [take_hint] { @hints_used == old @hints_used }
+  // Guesses and cross-outs stay as they were made, whatever is moved or hinted, until the block is
+  // finished.
+  claim every pub method except [guess, back_out, keep, start_over, undo, redo] {
+    @trail == old @trail or judge.keeps_the_rules(@board)
+  }
 
 pub fn Play.new(take deal: Deal) -> Play { Play { board: deal.start, deal } }
 
@@ -60,6 +67,13 @@ pub fn Play.chosen_empty_slot(self) -> Int? {
 pub fn Play.chosen_way(self) -> Way? { way_in(@board, try @chosen_slot()) }
 
 pub fn Play.can_guess(self) -> Bool {
+  claim result
+    == (@focus is :slot(slot)
+      and @board.can_change(slot)
+      and @board.occupants[slot] is not none
+      and @trail.guesses.all(guess => guess.way.slot != slot)
+      and not judge.keeps_the_rules(@board))
+
   @chosen_way() is some(way) and @trail.number_at(way.slot) is none and not judge.is_solved(@board)
 }
 
@@ -123,6 +137,16 @@ pub fn Play.take_out(edit self) {
 
 // Marks the way that the chosen slot's die lies, whether or not it fits.
 pub fn Play.guess(edit self) {
+  claim @board == old @board and @trail.cross_outs == old @trail.cross_outs
+  claim if old @can_guess() {
+    @trail.guesses.last() is some(latest)
+      and @trail.guesses == old @trail.guesses + [latest]
+      and old @chosen_way() == latest.way
+      and is_noted(@board, @deal.start, latest.dice)
+  } else {
+    identical(self, old self)
+  }
+
   if not @can_guess() { return }
   way = @chosen_way() else return
   var next = copy @trail
@@ -132,6 +156,30 @@ pub fn Play.guess(edit self) {
 
 // Ends the latest guess by going back to its marking, and crosses out its way.
 pub fn Play.back_out(edit self) {
+  claim if not old @has_guess() { identical(self, old self) }
+  claim if old @trail.guesses.last() is some(latest) {
+    old @trail.guesses == @trail.guesses + [latest]
+      and @focus == :slot(latest.way.slot)
+      and every marked: Board {
+        if is_noted(marked, @deal.start, latest.dice) {
+          is_backed_out(@board, marked, latest.way.slot)
+        }
+      }
+  }
+
+  // From now on that way is crossed out among these dice, and nothing else is that wasn't before.
+  claim if old @trail.guesses.last() is some(latest) {
+    every later: Board {
+      every way: Way {
+        if later.keeps_givens(@board) {
+          @trail.crosses_out(later, way)
+            == ((old @trail).crosses_out(later, way)
+              or (way == latest.way and later.continues(@board)))
+        }
+      }
+    }
+  }
+
   var next = copy @trail
   latest = next.guesses.pop() else return
   board = latest.backed_out(@deal.start)
@@ -142,12 +190,23 @@ pub fn Play.back_out(edit self) {
 
 // Ends the latest guess, and leaves everything else as it is.
 pub fn Play.keep(edit self) {
+  claim @board == old @board and @trail.cross_outs == old @trail.cross_outs
+  claim if old @trail.guesses.last() is some(latest) {
+    old @trail.guesses == @trail.guesses + [latest]
+  } else {
+    identical(self, old self)
+  }
+
   var next = copy @trail
   if next.guesses.pop() is not none { @move_to(@board, next, @focus) }
 }
 
 // Clears the player's dice and trail away. The hints that were used still count.
-pub fn Play.start_over(edit self) { @move_to(copy @deal.start, Trail {}, :nothing) }
+pub fn Play.start_over(edit self) {
+  claim @is_as_dealt()
+
+  @move_to(copy @deal.start, Trail {}, :nothing)
+}
 
 pub fn Play.take_hint(edit self) {
   spec was_solved = judge.keeps_the_rules(old @board)
@@ -157,6 +216,9 @@ pub fn Play.take_hint(edit self) {
       and hint.is_sound(given, old @board, @deal.answer)
       and hint.is_one_move_nearer(@board, old @board, @deal.answer, given.slot())
   }
+
+  // Which hint it is goes by the dice alone, whatever has been guessed or crossed out.
+  claim if not was_solved { @hint == hint.for_board(old @board, @deal.answer) }
 
   // A hint never undoes any work that could have led to a solution.
   claim every finished: Board {
