@@ -34,6 +34,21 @@ test "a tab that has missed another's moves takes them up, and doesn't save over
   expect stored(tab).record(:slab).medal == :silver
 }
 
+test "a tab that has missed another's guess takes it up, and its dropped move earns no star" {
+  tab = open_tab("/")
+  click_all(tab, ["Die 2", "Layer 2, B2", "Roll up"])
+  var saved = stored(tab)
+  var play = saved.record(:corner).game.resume(:corner)
+  play.choose_slot(7)
+  play.guess()
+  saved.keep(:corner, SavedGame.of(play, 1), :unearned)
+  tab.store(:unsent, "block-of-dice", json.encode(saved), is_heard: false)
+
+  tab.click("Roll left")
+  expect stored(tab) == saved and tab.count(css(".victory")) == 0
+  expect driver.marks_on(tab, "Layer 2, B2") == ("", "1")
+}
+
 test "a move is still saved if the save was cleared without the tab's hearing of it" {
   tab = open_tab("/")
   click_all(tab, ["Die 2", "Layer 2, B2", "Roll up"])
