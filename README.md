@@ -19,6 +19,9 @@ It's written in Stet, whose pages are experimental. It has only been tried in Ch
 - Roll the die with the buttons, the arrow keys, Q and E, or a swipe. The unfolded die beside the
   block shows what each side of its slot needs.
 - Drag the block to look round it. **Explode** opens it, and labels the faces that disagree.
+- The chosen slot is outlined in gold, through any dice that are in front of it.
+- When no move is forced, set a die and press **Guess** (G). If it leads nowhere, **Back out** (B)
+  and try another way. **Keep** (K) just takes the mark off.
 - Click a wall's total to look at that wall. **Help** has the other keys.
 
 ## The rules that it keeps
@@ -103,10 +106,27 @@ Each of these holds for a block of any shape, up to eight dice each way.
   solved block it does nothing.
 - Each hint adds one to the count of hints, and no other move changes that count.
 - A game's record, when it's resumed, gives the same deal, the same place and orientation for every
-  die, and the same count of hints, up to four billion.
+  die, the same guesses and cross-outs, and the same count of hints, up to four billion.
 - A game earns gold exactly when it's solved with no hint counted, and silver when it's solved with
   some. Recording a game never lowers a level's star or changes another level's record, and it
   doesn't replace a game that the tab hasn't heard of.
+
+**Guesses and cross-outs**
+
+- Guess is allowed exactly when the rule above says. It notes the chosen slot's way and every die's
+  place and orientation. Neither it nor Keep moves a die or crosses anything out.
+- Choosing, setting, rolling, taking out and hints leave every guess and cross-out as it was, unless
+  they finish the block. A finished block has none, and nor has one that's been started over.
+- Back out ends just the latest guess, and chooses its slot. Every die is then where and how it lay
+  at the marking, except that the guessed one is in the tray. That Undo and Redo bring back the
+  right guesses to back out of is only tested.
+- Back out crosses out that way and no other. The cross-out counts on exactly those boards that have
+  all the other dice of the marking's block in the same slots, lying the same way.
+- The ways that are left for a slot are exactly those that fit and aren't crossed out. A die is
+  listed for a cross exactly when it fits there, and only in crossed-out ways. Counting and showing
+  them is only tested.
+- Which hint is given goes by the dice alone. The claims above about hopeless slots and solved
+  blocks are about the dice alone too, so no guess or cross-out can change those.
 
 ### What's checked at run time
 
@@ -132,10 +152,15 @@ dealer's one answer.
   counts in the advice, and the canvas's warning signs and labels are compared with the model. A
   sign that another may overlap is left out, and the map shows both. The unfolded die, the pips
   that are drawn and clicks on dice are tested on the first level and the largest.
-- That from any angle, a click on an empty slot's marker chooses that slot, and no label covers
-  another or a warning sign, in a window that's at least 320 pixels wide.
-- That undo and redo bring back the right board, that each choice sets the die in the slot that was
-  meant, and which slot a hint picks first.
+- That the map's counts and numbers, the tray's crosses and the advice follow the guesses and
+  cross-outs. On every level they're compared with a second model, in site/src/game/guessing.tests,
+  which keeps whole boards. So is the game, through random moves, hints, undos and reloads.
+- That from any angle, a click on an empty slot's marker chooses that slot, and no label or guess's
+  number covers another or a warning sign, in a window that's at least 320 pixels wide.
+- That the Monolith's middle slot is outlined from all six sides when it's chosen, that its tray
+  fits at 1280×800, and that every control fits at 360×640, where the tray scrolls.
+- That undo and redo bring back the right board, guesses and cross-outs, that each choice sets the
+  die in the slot that was meant, and which slot a hint picks first.
 - That each move is saved, that a save survives JSON and a reload, and that tabs follow each other.
 - That a damaged save is read as far as it can be, and that an earlier version's is carried over.
   A test checks that the save is in the storage that outlasts a crash. A real one was only tried by
@@ -148,7 +173,7 @@ Nothing tests how the sounds sound, or how the confetti and the threads between 
 
 | In site/src | |
 |-|-|
-| rules/ | Dice, boards, the judge and the hopeless slots, and the model that tests them |
+| rules/ | Dice, boards, the judge, the hopeless slots, guesses and cross-outs, and a model for tests |
 | puzzles/ | The levels, and the dealer and solver that make their puzzles |
 | game/ | Moves, hints, advice and saving, and the page's state |
 | space/ | The camera, the layout, picking and animation |
