@@ -30,7 +30,7 @@ pub fn paint_block(pen: Pen, scene: Scene) {
   // The signs go over everything, so that no die can hide one.
   labels = if scene.is_open() { scene.labels() } else { [] }
   badges = scene.badges(labels)
-  for badge in badges { guess_picture.paint_leader(pen, layout, badge) }
+  for badge in badges { guess_picture.paint_leaders(pen, layout, badge) }
   for slot in scene.hopeless_slots {
     slot_picture.paint_warning(pen, layout.camera, layout.centers[slot])
   }

@@ -6,7 +6,7 @@ import ../rules/orientation { upright }
 import ../rules/samples { step_with }
 import ../space/camera { Angle }
 import ../space/patch { Patch }
-import ../space/vector { Point }
+import ../space/vector { Point, Vector }
 
 // The finished step, but with its east die spun so that its north face is against the first die.
 fn spoiled_step(is_open: Bool, lit_wall: Side?) -> Scene {
@@ -110,15 +110,26 @@ fn check_labels(board: Board, angle: Angle, canvas: Point) {
     others.push(label.patch)
   }
 
-  // With every loose slot guessed, each badge is in sight too, and on its slot if it can be.
+  // With every loose slot guessed, each badge is in sight too, and at its slot's nearest corner if
+  // it can be.
   badges = scene.badges(labels)
   expect badges.size == guessed_slots.size
   for at, badge in badges {
     expect badge.number == at + 1 and is_in_sight(badge.patch, others, canvas)
-    home = Patch { ..badge.patch, middle: layout.camera.project(layout.centers[guessed_slots[at]]) }
+    corner = layout.centers[guessed_slots[at]] + nearest_corner(layout)
+    home = Patch { ..badge.patch, middle: layout.camera.project(corner) }
     expect badge.patch == home or not is_in_sight(home, others, canvas)
     others.push(badge.patch)
   }
+}
+
+fn nearest_corner(layout: Layout) -> Vector {
+  Vector { x, y, z } = layout.camera.to_viewer
+  Vector { x: half_toward(x), y: half_toward(y), z: half_toward(z) }
+}
+
+fn half_toward(along: F64) -> F64 {
+  if along > 0.0 { 0.5 } else { -0.5 }
 }
 
 fn is_in_sight(patch: Patch, others: [Patch], canvas: Point) -> Bool {

@@ -116,12 +116,14 @@ test "a click on a marker at the back chooses its slot, and not one whose marker
   expect tab.texts(css(".caption")) == ["Layer 1, A1"]
 }
 
-// Whether a guess's badge is in the middle of a slot of the largest block.
+// Whether a guess's badge is on the nearest corner of a slot of the largest block.
 fn has_badge(tab: BrowserTab, slot: Int) -> Bool {
   wait(100ms)
-  middle =
-    (face_point(tab, :monolith, slot, :top) + face_point(tab, :monolith, slot, :bottom)) / 2.0
-  [-9.0, 9.0].all(x => is_painted(tab, middle + Point { x }, (91, 61, 240)))
+  [bottom, south, east] = [Side.bottom, :south, :east].map(
+    side => face_point(tab, :monolith, slot, side)
+  ) else panic("there are three")
+  corner = south + east - bottom
+  [-8.0, 8.0].all(x => is_painted(tab, corner + Point { x, y: 3.0 }, (91, 61, 240)))
 }
 
 test "a guess has a badge on the block until it ends, even if it's buried or its die has gone" {
@@ -168,4 +170,21 @@ test "a buried slot that's chosen is outlined from every side, with or without i
     // The eighth corner is behind the slot itself.
     expect gold_corners(tab, angle) >= 7
   }
+}
+
+test "a guess's badge hides none of its die's pips" {
+  tab = driver.open_level(:stairs)
+  driver.set_die(tab, 4, "Layer 1, A1", [2, 7, 0, 2, 6, 4])
+  tab.press("escape")
+  wait(100ms)
+
+  // This is the upper pip of the 2 on the die's south face.
+  middle = face_point(tab, :stairs, 0, :south)
+  pip = middle
+    + (face_point(tab, :stairs, 0, :east) - face_point(tab, :stairs, 0, :west)) * 0.24
+    + (face_point(tab, :stairs, 0, :top) - face_point(tab, :stairs, 0, :bottom)) * 0.24
+  before = tab.color_at(block(), pip.x, pip.y)
+  driver.click_all(tab, ["Layer 1, A1", "Guess"])
+  wait(100ms)
+  expect before.r < 100 and tab.color_at(block(), pip.x, pip.y) == before
 }
