@@ -135,7 +135,7 @@ aside {
   main { grid-template: "totals" auto "scene" minmax(0, 1fr) "shelf" auto "hand" auto / minmax(0, 1fr) }
 
   .totals { padding: 6px 6px 0 }
-  .stage { inset: 30px 0 30px 52px }
+  .stage { inset: 30px 0 30px 66px }
   .map { top: 4px; left: 6px }
   .view-buttons { top: 6px; right: 6px; gap: 0 }
   .opener { min-width: 0 }

@@ -84,7 +84,7 @@ test "the smallest screen has room for the labels when every loose die is wrong"
 }
 
 // This is in a window that's 320 pixels wide and 640 high.
-pub const smallest_canvas = Point { x: 268.0, y: 200.0 }
+pub const smallest_canvas = Point { x: 254.0, y: 200.0 }
 
 pub fn exploded(board: Board, layout: Layout) -> Scene {
   Scene { ..scene_of(board, true, none), layout, hopeless_slots: Model.of(board).hopeless_slots() }
