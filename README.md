@@ -22,6 +22,8 @@ It's written in Stet, whose pages are experimental. It has only been tried in Ch
 - The chosen slot is outlined in gold, through any dice that are in front of it.
 - When no move is forced, set a die and press **Guess** (G). If it leads nowhere, **Back out** (B)
   and try another way. **Keep** (K) just takes the mark off.
+- The deal's number is beside the level's name, as in **Deal 1**. Press it to type another, to try
+  a friend's puzzle or go back to one that you've left.
 - Click a wall's total to look at that wall. **Help** has the other keys.
 
 ## The rules that it keeps
@@ -41,12 +43,31 @@ It's written in Stet, whose pages are experimental. It has only been tried in Ch
 - The browser keeps each level's game and star, even through a crash. If a part of the save can't
   be read, the other games and stars are kept. Undo goes back 1,000 moves, and isn't saved.
 - New dice asks first if an unfinished block has a die that's been rolled or set, a guess or a
-  cross-out. Start over doesn't ask. It can be undone until the page is reloaded, the level is left
-  or new dice are dealt.
+  cross-out. Start over doesn't ask. It can be undone until the page is reloaded, or the level or
+  the deal is left.
 - Two tabs on one level follow each other's moves. If a tab has missed some, its own next move is
   dropped and it catches up. A dropped move earns no star, even if it would have won.
 - All twelve levels share one save, and a browser has no lock on it. So if two tabs save within a
   few milliseconds, one's move or star can be lost, even on different levels.
+
+### Deals and their numbers
+
+- A level and a number give the same puzzle, however the player got there.
+- The box takes a whole number from 1 to 999999, in the digits 0 to 9. Spaces around it and zeros in
+  front are ignored. Anything else is refused, and the box stays open. Enter is Go, Escape is
+  Cancel, and no key in the box plays the game.
+- Go opens that deal of the same level, with its dice as dealt, no guesses or cross-outs, and
+  nothing to undo. The number that's already open only closes the box.
+- Each level keeps one game, so a deal that has been played before starts afresh too. It's a new
+  game, in which the hints of an earlier visit aren't counted.
+- Go closes the box, and asks first just when New dice would. Both questions name the deal that's
+  being left, and say that its moves will be lost. A yes does nothing if another tab has gone to
+  another deal meanwhile.
+- A refused number, Cancel or a declined question changes nothing. Going to a deal changes no star,
+  and no other level's game.
+- New dice and Again with new dice go on to the next number, and 1 follows 999999.
+- The deal is saved, and followed by other tabs. An older save opens at the deal that it had, even
+  one that the box wouldn't take, and then 1 is next.
 
 ### Guesses and cross-outs
 
