@@ -1,5 +1,6 @@
 // The game that's on the page. The views read it here, and change it through these functions.
 import storage
+import ../puzzles/deal_numbers
 import ../puzzles/levels { Level }
 import ../rules/fit
 import ../rules/judge
@@ -74,7 +75,7 @@ pub fn open(next: Level) {
 }
 
 pub fn deal_again() {
-  resume(SavedGame { deal: @deal_number +% 1 })
+  resume(SavedGame { deal: deal_numbers.after(@deal_number) })
   save()
 }
 
