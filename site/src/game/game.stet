@@ -1,6 +1,6 @@
 // The game that's on the page. The views read it here, and change it through these functions.
 import storage
-import ../puzzles/deal_numbers
+import ../puzzles/deal_numbers { DealNumber }
 import ../puzzles/levels { Level }
 import ../rules/fit
 import ../rules/judge
@@ -74,8 +74,9 @@ pub fn open(next: Level) {
   save()
 }
 
-pub fn deal_again() {
-  resume(SavedGame { deal: deal_numbers.after(@deal_number) })
+// Starts a deal of this level afresh, in place of the level's game.
+pub fn open_deal(number: DealNumber) {
+  resume(SavedGame { deal: number })
   save()
 }
 

@@ -1,5 +1,6 @@
 // How the player is looking at the block, and the animation that follows the game.
 import math { pi }
+import ../puzzles/deal_numbers { DealNumber }
 import ../puzzles/levels { Level }
 import ../rules/side { Side }
 import ../space/camera { Angle }
@@ -47,8 +48,8 @@ pub fn go_to(level: Level) {
   arrive()
 }
 
-pub fn deal_again() {
-  game.deal_again()
+pub fn go_to_deal(number: DealNumber) {
+  game.open_deal(number)
   arrive()
 }
 

@@ -1,5 +1,5 @@
 import icons { Icon }
-import widgets/dialog
+import ../game/dealing
 import ../game/game
 import ../game/sound
 import ../game/viewpoint
@@ -18,7 +18,7 @@ pub view Toolbar() {
     <Tool label="Start over" disabled={game.play.is_as_dealt()} on.click={game.start_over()}>
       <Icon name={icons.eraser}/>
     </Tool>
-    <Tool label="New dice" on.click={await ask_for_new_dice()}><Icon name={icons.dices}/></Tool>
+    <Tool label="New dice" on.click={dealing.deal_again()}><Icon name={icons.dices}/></Tool>
     <Tool label="Hint" disabled={game.is_solved} on.click={game.take_hint()}>
       <Icon name={icons.lightbulb}/>
     </Tool>
@@ -37,15 +37,4 @@ view Tool(label: Str, children: view(), ...button) {
     children()
     <span class="tool-name">{label}</span>
   </button>
-}
-
-fn ask_for_new_dice() {
-  asked_about = copy game.deal_number
-  if game.play.has_work_to_lose() {
-    detail = "You'll get another puzzle of the same shape, and this one will be gone."
-    if not await dialog.confirm("Give up these dice?", detail, accept: "Deal new dice") { return }
-  }
-
-  // Another tab may have dealt new dice while the question was open.
-  if game.deal_number == asked_about { viewpoint.deal_again() }
 }

@@ -1,4 +1,4 @@
-import test_tabs { open_tab }
+import test_tabs { css, open_tab }
 import ../driver { click_all, net, state_of, status, tray }
 
 with test_tabs
@@ -37,4 +37,12 @@ test "New dice asks before it throws away a die that has been rolled in the hand
   expect tab.is_visible("Give up these dice?")
   tab.click("Cancel")
   expect net(tab) == [8, 1, 1, 4, 0, 7]
+}
+
+test "New dice says which deal is being left" {
+  tab = open_tab("/")
+  click_all(tab, ["New dice", "New dice", "Layer 2, B2"])
+  tab.click(css(".tray button"))
+  tab.click("New dice")
+  expect tab.is_visible("You'll leave deal 3, and its moves will be lost.")
 }

@@ -1,5 +1,6 @@
 // Takes the place of the tray once the block is built.
 import icons { Icon }
+import ../game/dealing
 import ../game/game
 import ../game/progress { medal_for }
 import ../game/viewpoint
@@ -17,7 +18,7 @@ pub view Victory(on.choose_level) {
       </p>
     </hgroup>
     <div class="choices">
-      <button on.click={viewpoint.deal_again()}>"Again with new dice"</button>
+      <button on.click={dealing.deal_again()}>"Again with new dice"</button>
       if game.level.next() is some(next) {
         <button class="primary" autofocus on.click={viewpoint.go_to(next)}>
           "Next: {next.title}"

@@ -1,0 +1,21 @@
+// Leaving the open deal for another of the same level.
+import widgets/dialog
+import ../puzzles/deal_numbers { DealNumber }
+import ./game
+import ./viewpoint
+
+pub fn deal_again() { leave_for(deal_numbers.after(game.deal_number), "Deal new dice") }
+
+// `accept` is the label of the question's yes.
+action leave_for(number: DealNumber, accept: Text) {
+  skip if running
+
+  leaving = copy game.deal_number
+  if game.play.has_work_to_lose() {
+    detail = "You'll leave deal {leaving}, and its moves will be lost."
+    if not await dialog.confirm("Give up these dice?", detail, accept: accept) { return }
+  }
+
+  // Another tab may have gone to another deal while the question was open.
+  if game.deal_number == leaving { viewpoint.go_to_deal(number) }
+}
