@@ -129,8 +129,19 @@ aside {
   .page { min-height: 640px }
   .page > header { gap: 4px; padding: 0 8px }
   .level { min-height: 32px; padding: 0 10px }
-  .tools { gap: 0 }
-  .tool { min-width: 0; min-height: 40px; padding-inline: clamp(4px, 1.7vw, 10px) }
+  .tools { gap: 0; min-width: 0 }
+  .tool { flex: 0 1 auto; width: clamp(24px, 16px + 3.4vw, 36px); min-width: 0; min-height: 40px; padding-inline: 0 }
+
+  /* A long number goes on a second line. */
+  .deal {
+    min-width: min-content;
+    max-width: 54px;
+    min-height: 32px;
+    padding: 0 5px;
+    font-size: 12px;
+    line-height: 1.1;
+    white-space: normal;
+  }
 
   main { grid-template: "totals" auto "scene" minmax(0, 1fr) "shelf" auto "hand" auto / minmax(0, 1fr) }
 
@@ -154,4 +165,11 @@ aside {
 
 @media (max-width: 600px) {
   h1 { position: absolute; clip-path: inset(50%) }
+}
+
+/* On a phone, the level's button makes room for the deal's. */
+@media (max-width: 420px) {
+  .page > header { gap: 3px; padding: 0 4px }
+  .level { padding: 0 6px; font-size: 13px }
+  .level svg { display: none }
 }

@@ -3,6 +3,7 @@ import widgets/dialog
 import widgets/tooltips
 import ./game/game
 import ./game/keys
+import ./views/deal_picker { DealPicker }
 import ./views/guess_buttons { GuessButtons }
 import ./views/hand { Hand }
 import ./views/level_picker { LevelPicker }
@@ -18,6 +19,7 @@ import ./views/walls { Walls }
 
 view Page() {
   var is_choosing_level = false
+  var is_choosing_deal = false
 
   <div class="page dark" on.keydown={keys.press(event)}>
     <header>
@@ -25,6 +27,13 @@ view Page() {
       <button class="level" data-tip="Choose a block" on.click={@is_choosing_level = true}>
         "{game.level.number()}. {game.level.title}"
         <Icon name={icons.chevron_down}/>
+      </button>
+      <button
+        class="deal"
+        data-tip="Go to a deal by its number"
+        on.click={@is_choosing_deal = true}
+      >
+        "Deal {game.deal_number}"
       </button>
       <Toolbar/>
     </header>
@@ -59,6 +68,7 @@ view Page() {
       </aside>
     </main>
     if @is_choosing_level { <LevelPicker on.close={@is_choosing_level = false}/> }
+    if @is_choosing_deal { <DealPicker on.close={@is_choosing_deal = false}/> }
     <dialog.ConfirmDialog/>
     <tooltips.Tooltips/>
   </div>

@@ -78,6 +78,34 @@ test "on a short screen, every control is in sight and clear of the others" {
   }
 }
 
+test "the longest deal's number can be read beside the longest names, and its box fits" {
+  set_time_limit(2m)
+  width = each(320, 360, 421, 601, 821, 1181)
+  tab = open_blank_tab()
+  if each(false, true) { tab.add_touch_screen() }
+  tab.visit("/")
+  tab.resize(width, 640)
+  for level in [Level.gatehouse, Level.monolith] {
+    driver.go_to(tab, level)
+    driver.go_to_deal(tab, "999999")
+    expect driver.deal(tab) == "Deal 999999"
+    expect not tab.overflows_horizontally(css("html, .page > header, .page > header button"))
+    boxes = tab.bounding_boxes(css(".page > header button"))
+    for at, box in boxes {
+      expect box.width >= 22.0 and not boxes[..at].any(other => other.overlaps(box))
+    }
+  }
+
+  tab.click("Deal 999999")
+  go = tab.bounding_box("Go")
+  tab.click("Go")
+  expect tab.is_visible(css("[role=alert]")) and tab.bounding_box("Go") == go
+  expect not tab.overflows_horizontally(css("dialog[open]"))
+  box = tab.bounding_box(css("dialog[open]"))
+  expect box.x >= 0.0 and box.x + box.width <= F64(width)
+  expect box.y >= 0.0 and box.y + box.height <= 640.0
+}
+
 test "the game goes on when the browser has no room to save it" {
   tab = open_tab("/")
   tab.set_storage_full(true)

@@ -69,6 +69,20 @@ pub fn go_to(tab: BrowserTab, level: Level) {
   tab.click(level.title)
 }
 
+// Types in the box and presses Go, and leaves any question open.
+pub fn go_to_deal(tab: BrowserTab, typed: Str) {
+  tab.click(css("button.deal"))
+  tab.type("Deal number", typed)
+  tab.click("Go")
+}
+
+pub fn deal(tab: BrowserTab) -> Text { tab.texts(css("button.deal")).join("") }
+
+// The totals that the walls ask for, in the same order as the net's faces.
+pub fn targets(tab: BrowserTab) -> List<Int> {
+  tab.texts(css(".walls .sum")).filter_map(sum => (try sum.cut('/').1).trim().to_int())
+}
+
 pub fn solve_corner(tab: BrowserTab) {
   click_all(tab, ["Die 2", "Layer 2, B2", "Roll up", "Roll left"])
 }

@@ -6,6 +6,10 @@ import ./viewpoint
 
 pub fn deal_again() { leave_for(deal_numbers.after(game.deal_number), "Deal new dice") }
 
+pub fn go_to(number: DealNumber) {
+  if number != game.deal_number { leave_for(number, "Go to deal {number}") }
+}
+
 // `accept` is the label of the question's yes.
 action leave_for(number: DealNumber, accept: Text) {
   skip if running

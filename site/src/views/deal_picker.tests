@@ -1,0 +1,157 @@
+import test_tabs { BrowserTab, css, open_tab, role }
+import ../driver {
+  click_all, deal, faces_in, go_to_deal, marks_on, net, open_level, set_die, state_of, targets,
+  tray,
+}
+
+with test_tabs
+
+const refusal = "Enter a whole number from 1 to 999999."
+const foot = "Layer 1, A1"
+const right_way = [2, 7, 0, 2, 6, 4]
+
+fn stairs_with_a_die_set() -> BrowserTab {
+  tab = open_level(:stairs)
+  set_die(tab, 4, foot, right_way)
+  tab
+}
+
+fn has_dialog(tab: BrowserTab) -> Bool { tab.count(css("dialog[open]")) > 0 }
+
+fn stored(tab: BrowserTab) -> Text {
+  tab.stored(:unsent, "block-of-dice") else panic("opening a level saves it")
+}
+
+test "a number gives the same puzzle as New dice does on reaching it" {
+  tab = open_level(:stairs)
+  expect deal(tab) == "Deal 1" and targets(tab) == [8, 20, 15, 26, 10, 7]
+  go_to_deal(tab, "7")
+  expect not has_dialog(tab) and deal(tab) == "Deal 7" and targets(tab) == [16, 13, 36, 16, 2, 7]
+  expect tray(tab).size == 4 and [2, 3, 5, 6].all(die => tab.is_visible("Die {die}"))
+
+  other = open_tab("/", browser: "other")
+  driver.go_to(other, :stairs)
+  for _ in 0..6 { other.click("New dice") }
+  expect other.texts(css("main")) == tab.texts(css("main")) and stored(other) == stored(tab)
+
+  tab.click("New dice")
+  expect deal(tab) == "Deal 8" and targets(tab) == [18, 10, 10, 24, 14, 2]
+}
+
+test "Go asks before it gives up a game, and a deal that has been played starts afresh" {
+  tab = stairs_with_a_die_set()
+  tab.click("Guess")
+  before = stored(tab)
+  go_to_deal(tab, "7")
+  expect has_dialog(tab) and tab.is_visible("You'll leave deal 1, and its moves will be lost.")
+  tab.click("Cancel")
+  for is_open_deal_typed in [false, true] {
+    if is_open_deal_typed { go_to_deal(tab, "1") }
+    expect not has_dialog(tab) and deal(tab) == "Deal 1" and stored(tab) == before
+    expect net(tab) == right_way and marks_on(tab, foot) == ("", "1") and tab.is_enabled("Undo")
+  }
+
+  go_to_deal(tab, "7")
+  tab.click("Go to deal 7")
+  expect deal(tab) == "Deal 7" and tab.is_disabled("Undo")
+  go_to_deal(tab, "1")
+  expect deal(tab) == "Deal 1" and faces_in(tab, "Die 4") == [4, 6, 7, 2, 0, 2]
+  expect tab.count(css(".plan .guess")) == 0 and tab.is_disabled("Back out")
+}
+
+test "anything but a deal's number is refused, and no key in the box plays the game" {
+  tab = stairs_with_a_die_set()
+  before = stored(tab)
+  tab.click("Deal 1")
+  expect tab.is_focused("Deal number") and not tab.is_visible(refusal)
+  for typed in ["", "0", "1000000", "-3", "2.5", "1e3", "1 2", "4294967297", "gx"] {
+    tab.type("Deal number", typed)
+    expect not tab.is_visible(refusal)
+    tab.press("enter")
+    expect tab.is_visible(refusal) and tab.value("Deal number") == typed
+  }
+
+  for target in ["Deal number", "Go"] {
+    for key in ["backspace", "up", "left", "down", "right", "ctrl+z", "h", "g", "x"] {
+      tab.press_in(target, key)
+    }
+  }
+
+  tab.press_in("Deal number", "escape")
+  expect not has_dialog(tab) and deal(tab) == "Deal 1" and stored(tab) == before
+  expect net(tab) == right_way and tab.attribute(foot, "aria-pressed") == "true"
+  expect tab.is_disabled("Back out") and tab.is_visible("Explode")
+}
+
+test "spaces and zeros are ignored, and deal 1 follows the last" {
+  tab = open_level(:stairs)
+  go_to_deal(tab, " 007 ")
+  expect deal(tab) == "Deal 7"
+  go_to_deal(tab, "999999")
+  expect deal(tab) == "Deal 999999" and targets(tab) == [10, 10, 21, 28, 10, 3]
+  tab.click("New dice")
+  expect deal(tab) == "Deal 1" and targets(tab) == [8, 20, 15, 26, 10, 7]
+}
+
+test "Again with new dice goes on from the deal that was chosen" {
+  tab = open_tab("/")
+  go_to_deal(tab, "40")
+  expect targets(tab) == [11, 19, 11, 20, 20, 13]
+  set_die(tab, 1, "Layer 2, B2", [2, 3, 1, 6, 5, 4])
+  expect tab.is_visible("Corner built")
+  tab.click("Again with new dice")
+  expect deal(tab) == "Deal 41" and targets(tab) == [18, 15, 24, 12, 14, 19]
+
+  go_to_deal(tab, "999999")
+  click_all(tab, ["Hint", "Again with new dice"])
+  expect deal(tab) == "Deal 1"
+}
+
+test "the chosen deal outlasts a reload, and another level's game is left as it was" {
+  tab = stairs_with_a_die_set()
+  driver.go_to(tab, :monolith)
+  go_to_deal(tab, "2027")
+  tab.reload()
+  expect deal(tab) == "Deal 2027" and targets(tab) == [14, 30, 40, 26, 46, 37]
+  driver.go_to(tab, :stairs)
+  tab.click(foot)
+  expect deal(tab) == "Deal 1" and net(tab) == right_way and not tab.is_visible("Die 4")
+}
+
+test "Cancel forgets what was typed, Enter is Go, and then the keys play the game again" {
+  tab = open_tab("/")
+  tab.press_in("Deal 1", "enter")
+  tab.type("Deal number", "5")
+  tab.click("Cancel")
+  expect not has_dialog(tab) and tab.is_focused("Deal 1")
+
+  tab.press("enter")
+  expect tab.value("Deal number") == ""
+  tab.type("Deal number", "5")
+  tab.press("enter")
+  expect not has_dialog(tab) and tab.is_focused("Deal 5")
+  tab.press("h")
+  expect tab.is_visible("Corner built")
+}
+
+test "Escape declines the question, and the slot stays chosen" {
+  tab = stairs_with_a_die_set()
+  go_to_deal(tab, "7")
+  tab.press("escape")
+  expect not has_dialog(tab) and tab.is_focused("Deal 1") and net(tab) == right_way
+}
+
+test "neither holding Enter down nor a double click on Go answers the question" {
+  tab = stairs_with_a_die_set()
+  tab.click("Deal 1")
+  tab.type("Deal number", "7")
+  if each(true, false) {
+    tab.double_click("Go")
+  } else {
+    tab.key_down("enter")
+    tab.key_repeat("enter")
+    tab.key_up("enter")
+  }
+
+  expect deal(tab) == "Deal 1" and net(tab) == right_way
+}
