@@ -1,7 +1,7 @@
 // Tabs share one save, so these check that none of them loses another's moves, hints or stars.
 import json
 import test_tabs { BrowserTab, css, open_tab }
-import ./driver { click_all, go_to, state_of, tray }
+import ./driver { click_all, go_to, go_to_deal, state_of, tray }
 import ./game/progress { Progress, SavedGame }
 import ./puzzles/levels { Level }
 
@@ -121,4 +121,48 @@ test "whatever another tab does meanwhile, a yes gives up just the deal that was
   tab.click("Deal new dice")
   kept = stored(tab).record(:step).game
   expect if deal == 1 { kept.deal == 2 } else { kept == saved.record(:step).game }
+}
+
+test "a deal that's chosen in one tab is followed by the other" {
+  set_time_limit(2m)
+  tabs = [driver.open_level(:arch), open_tab("/")]
+  go_to_deal(tabs[0], "12")
+  for tab in tabs {
+    expect driver.deal(tab) == "Deal 12" and driver.targets(tab) == [4, 9, 16, 18, 25, 21]
+  }
+}
+
+test "Go acts on the deal that's open when it's pressed, though another tab has changed that" {
+  set_time_limit(2m)
+  (typing, other) = (driver.open_level(:slab), open_tab("/"))
+  typing.click("Deal 1")
+  go_to_deal(other, "7")
+  other.click("Hint")
+  before = stored(other)
+
+  typed = each("7", "1")
+  typing.type("Deal number", typed)
+  typing.click("Go")
+  expect stored(other) == before
+  expect typing.is_visible("You'll leave deal 7, and its moves will be lost.") == (typed == "1")
+}
+
+test "a yes to Go doesn't give up another deal, which another tab has begun meanwhile" {
+  set_time_limit(2m)
+  (asked, other) = (driver.open_level(:slab), open_tab("/"))
+  asked.click("Hint")
+  go_to_deal(asked, "7")
+  number = each(7, 9)
+  go_to_deal(other, "{number}")
+  click_all(other, ["Go to deal {number}", "Hint"])
+  before = stored(other)
+  asked.click("Go to deal 7")
+  expect stored(other) == before and driver.deal(asked) == "Deal {number}"
+}
+
+test "a tab that has missed another's moves doesn't go to a deal over them" {
+  tab = driver.open_level(:slab)
+  newer = miss_a_hint(tab)
+  go_to_deal(tab, "7")
+  expect stored(tab).record(:slab).game == newer and driver.deal(tab) == "Deal 2"
 }

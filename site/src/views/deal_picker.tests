@@ -1,8 +1,10 @@
-import test_tabs { BrowserTab, css, open_tab, role }
+import test_tabs { BrowserTab, css, open_tab }
 import ../driver {
   click_all, deal, faces_in, go_to_deal, marks_on, net, open_level, set_die, state_of, targets,
   tray,
 }
+import ../puzzles/dealer
+import ../rules/side { Side }
 
 with test_tabs
 
@@ -154,4 +156,51 @@ test "neither holding Enter down nor a double click on Go answers the question" 
   }
 
   expect deal(tab) == "Deal 1" and net(tab) == right_way
+}
+
+test "Go asks just when New dice does" {
+  set_time_limit(2m)
+  (moves, asks): (List<Text>, Bool) = each(
+    (["Die 2"], false),
+    (["Die 2", "Roll up"], true),
+    (["Die 2", "Layer 2, B2"], true),
+    (["Die 2", "Layer 2, B2", "Guess", "Back out"], true),
+    (["Die 2", "Layer 2, B2", "Start over"], false),
+    (["Hint"], false),
+  )
+  tab = open_tab("/")
+  click_all(tab, moves)
+  if each(true, false) { go_to_deal(tab, "2") } else { tab.click("New dice") }
+  expect tab.is_visible("You'll leave deal 1, and its moves will be lost.") == asks
+  expect deal(tab) == if asks { "Deal 1" } else { "Deal 2" }
+}
+
+test "a deal that's played again has none of its cross-outs or hints, and the star is kept" {
+  tab = open_tab("/")
+  click_all(tab, ["Die 2", "Layer 2, B2", "Guess", "Back out"])
+  go_to_deal(tab, "2")
+  tab.click("Go to deal 2")
+  go_to_deal(tab, "1")
+  expect ["Undo", "Redo", "Start over"].all(tool => tab.is_disabled(tool))
+
+  tab.click("Hint")
+  go_to_deal(tab, "001")
+  expect tab.texts(css(".victory hgroup")) == ["Corner built With 1 hint."]
+  for typed in ["2", "1"] { go_to_deal(tab, typed) }
+  expect stored(tab).contains("silver")
+  driver.solve_corner(tab)
+  expect tab.texts(css(".victory hgroup")) == ["Corner built Without a hint."]
+}
+
+test "an old save opens at the deal that it had, even one that can't be typed" {
+  (number, next) = each((7, 8), (0, 1), (1_000_000, 1), (4_294_967_295, 1))
+  tab = open_tab("/")
+  levels = `[["step",{"game":{"deal":` + "{number}" + "}}]]"
+  tab.store(:unsent, "block-of-dice", `{"level":"step","levels":` + levels + "}")
+  tab.reload()
+  puzzle = dealer.deal(:step, number).start.puzzle
+  expect deal(tab) == "Deal {number}"
+  expect targets(tab) == Side.all.map(side => Int(puzzle.target(side)))
+  tab.click("New dice")
+  expect deal(tab) == "Deal {next}"
 }
