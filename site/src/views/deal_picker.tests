@@ -204,3 +204,10 @@ test "an old save opens at the deal that it had, even one that can't be typed" {
   tab.click("New dice")
   expect deal(tab) == "Deal {next}"
 }
+
+test "the help explains the numbers, on a phone too" {
+  tab = open_tab("/")
+  tab.resize(360, 640)
+  tab.click("Help")
+  expect tab.has_text(css(".deals"), "Press the number to go to any deal from 1 to 999999.")
+}

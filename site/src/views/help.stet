@@ -2,6 +2,7 @@ import icons { Icon }
 import widgets/dialog
 import widgets/shortcuts
 import ../game/keys
+import ../puzzles/deal_numbers
 
 pub view Help(on.close) {
   <dialog.Dialog class="help" aria-label="How to play" on.close={on.close()}>
@@ -64,6 +65,21 @@ pub view Help(on.close) {
       <li>
         "Cross-outs are your own opinion, and may be wrong, so you can still set a die that way. "
         "Guessing isn't a hint, and costs no star."
+      </li>
+    </ul>
+    <h3>"Deals"</h3>
+    <ul class="deals">
+      <li>
+        "Every deal has a number, which is beside the level's name. A level and a number always give "
+        "the same puzzle, so you can share one or come back to it."
+      </li>
+      <li>
+        "Press the number to go to any deal from 1 to {deal_numbers.last}. New dice goes on to the "
+        "next, and 1 follows {deal_numbers.last}."
+      </li>
+      <li>
+        "Each level keeps one game. When you leave a deal its moves are lost, and it starts afresh "
+        "if you come back."
       </li>
     </ul>
     <div class="wide-only">
