@@ -3,6 +3,7 @@ import widgets/dialog
 import widgets/tooltips
 import ./game/game
 import ./game/keys
+import ./game/play { Play }
 import ./views/deal_picker { DealPicker }
 import ./views/guess_buttons { GuessButtons }
 import ./views/hand { Hand }
@@ -16,6 +17,11 @@ import ./views/tray { Tray }
 import ./views/victory { Victory }
 import ./views/view_buttons { ViewButtons }
 import ./views/walls { Walls }
+
+// No handler gives up a deal unless it has nothing to lose, or the player has agreed.
+claim before game.open_deal(_) {
+  Play.has_work_to_lose returned false or dialog.confirm returned true
+}
 
 view Page() {
   var is_choosing_level = false

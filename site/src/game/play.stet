@@ -82,7 +82,12 @@ pub fn Play.has_guess(self) -> Bool { not @trail.guesses.is_empty() }
 pub fn Play.is_as_dealt(self) -> Bool { @board == @deal.start and @trail.is_empty() }
 
 // A finished block has earned its star, so there's nothing more to lose by giving it up.
-pub fn Play.has_work_to_lose(self) -> Bool { not @is_as_dealt() and not judge.is_solved(@board) }
+pub fn Play.has_work_to_lose(self) -> Bool {
+  spec has_marks = @trail.guesses.size + @trail.cross_outs.size > 0
+  claim result == ((@board != @deal.start or has_marks) and not judge.keeps_the_rules(@board))
+
+  not @is_as_dealt() and not judge.is_solved(@board)
+}
 
 // A die from the tray goes in the chosen slot if that's empty, and otherwise into the hand.
 pub fn Play.choose_die(edit self, die: Int) {

@@ -126,3 +126,15 @@ pub proof fn comes_back(play: Play, level: Level, number: u32) {
       and back.hints_used == min(play.hints_used, u32.max_value())
   }
 }
+
+// A deal that's gone to is the dealer's for that level and number, with nothing left of any game.
+pub proof fn starts_afresh(level: Level, number: u32) {
+  claim if SavedGame { deal: number }.resume(level) returns fresh {
+    fresh.deal == dealer.deal(level, number)
+      and fresh.board == fresh.deal.start
+      and fresh.trail == Trail {}
+      and fresh.hints_used == 0
+      and not fresh.history.can_undo()
+      and not fresh.history.can_redo()
+  }
+}

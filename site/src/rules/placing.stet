@@ -21,6 +21,7 @@ pub fn placings_of(board: Board) -> List<Placing> {
 // The dice are set by ordinary moves, so damaged placings can't make an impossible board.
 pub fn set_up(start: Board, placings: [Placing]) -> Board {
   claim result.keeps_givens(start)
+  claim if placings.is_empty() { result == start }
   claim every noted: Board {
     if is_noted(noted, start, placings) { result == noted }
   }
@@ -28,6 +29,7 @@ pub fn set_up(start: Board, placings: [Placing]) -> Board {
   var board = copy start
   for die, placing in placings {
     invariant board.keeps_givens(start)
+    invariant if die == 0 { board == start }
     invariant every noted: Board {
       if is_noted(noted, start, placings) { is_set_up_to(board, noted, die) }
     }
