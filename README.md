@@ -117,6 +117,16 @@ Each of these holds for a block of any shape, up to eight dice each way.
 - Every deal's start can be finished to its answer, and in no other way. The dealer searches for a
   second solution each time, and it's proved that the search can't miss one in a deal that it keeps.
 - Every die has 21 pips.
+- Once the spaces around it are trimmed, a text is read as a deal's number exactly when it's all
+  digits and comes to between 1 and 999999, and then it's read as that number. Each of those numbers
+  can be typed as it's shown.
+- The number after a deal's is one more, or 1 from 999999 up.
+- A new game of a level and a number has the dealer's puzzle for them, with its dice as dealt, no
+  guesses, cross-outs or hints, and nothing to undo or redo.
+- A game has something to lose exactly when it's unfinished, and has a die that isn't as dealt, a
+  guess or a cross-out. No control opens another deal unless it has found nothing to lose, or has
+  been told yes. That it opens the right deal, in place of the one that was asked about, is only
+  tested.
 
 **The game**
 
@@ -157,9 +167,9 @@ rolled to match is proved.
 
 ### Where the proofs stop
 
-They cover a call only if it returns, and they end at site/src/game/game.stet, which holds the
-page's state. They take on trust the few lines that say which cells touch and which number a face
-has. Those are tested, as is all that follows.
+They cover a call only if it returns. Apart from the one about asking before a deal is left, they
+end at site/src/game/game.stet, which holds the page's state. They take on trust the few lines that
+say which cells touch and which number a face has. Those are tested, as is all that follows.
 
 ## What's only tested
 
@@ -168,7 +178,9 @@ neighbors, totals and search. On all twelve levels it's compared with the judge,
 dealer's one answer.
 
 - That the dealer always finishes, and that a number always gives the same deal. The first 20 deals
-  of every level are pinned, and so is the last.
+  of every level are pinned, and so is the highest that a save can name.
+- That the box goes to the deal that was typed, and keeps its keys from the game. That a refusal,
+  Cancel or the open deal's number changes nothing, and that both questions name the right deal.
 - That the page shows what the rules find. On every level, the map, the totals, the tray, the
   counts in the advice, and the canvas's warning signs and labels are compared with the model. A
   sign that another may overlap is left out, and the map shows both. The unfolded die, the pips
@@ -179,7 +191,8 @@ dealer's one answer.
 - That from any angle, a click on an empty slot's marker chooses that slot, and no label or guess's
   number covers another or a warning sign, in a window that's at least 320 pixels wide.
 - That the Monolith's middle slot is outlined from all six sides when it's chosen, that its tray
-  fits at 1280×800, and that every control fits at 360×640, where the tray scrolls.
+  fits at 1280×800, and that every control fits at 360×640, where the tray scrolls. That "Deal
+  999999" and the box fit too, with a mouse or a touch screen.
 - That undo and redo bring back the right board, guesses and cross-outs, that each choice sets the
   die in the slot that was meant, and which slot a hint picks first.
 - That each move is saved, that a save survives JSON and a reload, and that tabs follow each other.
@@ -195,14 +208,15 @@ Nothing tests how the sounds sound, or how the confetti and the threads between 
 | In site/src | |
 |-|-|
 | rules/ | Dice, boards, the judge, the hopeless slots, guesses and cross-outs, and a model for tests |
-| puzzles/ | The levels, and the dealer and solver that make their puzzles |
-| game/ | Moves, hints, advice and saving, and the page's state |
+| puzzles/ | The levels, the deals' numbers, and the dealer and solver that make their puzzles |
+| game/ | Moves, hints, advice, saving and changing deals, and the page's state |
 | space/ | The camera, the layout, picking and animation |
 | paint/ | Drawing on a canvas |
 | views/ | The markup, with its styles and page tests |
 
 A saved game has only its deal's number, so a change to the dealer or to a level changes the dice in
-people's saved games. The pinned deals in puzzles/dealer.tests are there to catch that.
+people's saved games, and in the deals that they've shared. The pinned deals in puzzles/dealer.tests
+are there to catch that.
 
 It uses Stet's look, icons, dialogs, tooltips, shortcuts, gestures and undo. It leaves out these:
 
