@@ -4,7 +4,9 @@ import ../puzzles/deal_numbers { DealNumber }
 import ./game
 import ./viewpoint
 
-pub fn deal_again() { leave_for(deal_numbers.after(game.deal_number), "Deal new dice") }
+pub fn deal_again() {
+  leave_for(deal_numbers.after(game.deal_number), "Deal new dice")
+}
 
 pub fn go_to(number: DealNumber) {
   if number != game.deal_number { leave_for(number, "Go to deal {number}") }

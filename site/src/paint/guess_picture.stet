@@ -12,8 +12,9 @@ const violet = "#5b3df0"
 
 // The steps from a slot's middle to its nearest corner, one along each axis.
 fn steps_to_corner(layout: Layout) -> List<Vector> {
-  [Vector { x: 0.5 }, Vector { y: 0.5 }, Vector { z: 0.5 }]
-    .map(step => if layout.camera.nearness(step) > 0.0 { step } else { step * -1.0 })
+  [Vector { x: 0.5 }, Vector { y: 0.5 }, Vector { z: 0.5 }].map(
+    step => if layout.camera.nearness(step) > 0.0 { step } else { step * -1.0 }
+  )
 }
 
 // A badge belongs on its slot's nearest corner, since there are no pips there for it to hide.
