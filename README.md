@@ -124,9 +124,9 @@ Each of these holds for a block of any shape, up to eight dice each way.
 - A new game of a level and a number has the dealer's puzzle for them, with its dice as dealt, no
   guesses, cross-outs or hints, and nothing to undo or redo.
 - A game has something to lose exactly when it's unfinished, and has a die that isn't as dealt, a
-  guess or a cross-out. No control opens another deal unless it has found nothing to lose, or has
-  been told yes. That it opens the right deal, in place of the one that was asked about, is only
-  tested.
+  guess or a cross-out. No control replaces a game with a new one unless it has found nothing to
+  lose, or has been told yes. That it opens the right deal, in place of the one that was asked
+  about, is only tested.
 
 **The game**
 
