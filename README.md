@@ -96,7 +96,9 @@ A *way* is one die, in one slot, lying one way round.
 
 ## What's proved
 
-Each of these holds for a block of any shape, up to eight dice each way.
+These are about the rules, and hold for a block of any shape, up to eight dice each way. That the
+page shows the rules' answers, passes on the right move, and saves it and reads it back is only
+tested.
 
 **The dice and the judge**
 
@@ -114,9 +116,9 @@ Each of these holds for a block of any shape, up to eight dice each way.
 
 **The deals**
 
-- Every deal's start can be finished to its answer, and in no other way. The dealer searches for a
-  second solution each time, and it's proved that the search can't miss one in a deal that it keeps.
-- Every die has 21 pips.
+- Every deal has exactly one solution. The dealer searches for a second each time, and it's proved
+  that the search can't miss one in a deal that it keeps. That a deal has a solution at all, and
+  that every die has 21 pips, is checked at run time, as below.
 - Once the spaces around it are trimmed, a text is read as a deal's number exactly when it's all
   digits and comes to between 1 and 999999, and then it's read as that number. Each of those numbers
   can be typed as it's shown.
@@ -124,9 +126,10 @@ Each of these holds for a block of any shape, up to eight dice each way.
 - A new game of a level and a number has the dealer's puzzle for them, with its dice as dealt, no
   guesses, cross-outs or hints, and nothing to undo or redo.
 - A game has something to lose exactly when it's unfinished, and has a die that isn't as dealt, a
-  guess or a cross-out. No control replaces a game with a new one unless it has found nothing to
-  lose, or has been told yes. That it opens the right deal, in place of the one that was asked
-  about, is only tested.
+  guess or a cross-out. Moves that only Undo or Redo could bring back don't count.
+- New dice and Go open another deal only after finding nothing to lose, or being told yes. That they
+  open the right deal, and that the game given up is the one that was asked about, is only tested.
+  So is that changing levels loses no game. Start over doesn't ask.
 
 **The game**
 
@@ -135,12 +138,17 @@ Each of these holds for a block of any shape, up to eight dice each way.
 - On a block that isn't solved, a hint brings one slot a move nearer to the answer, and sets no
   other back. If the block could be finished as it stood, a hint moves no die that's in it. On a
   solved block it does nothing.
-- Each hint adds one to the count of hints, and no other move changes that count.
-- A game's record, when it's resumed, gives the same deal, the same place and orientation for every
-  die, the same guesses and cross-outs, and the same count of hints, up to four billion.
+- Each hint adds one to the game's count of hints, and no other move changes that count. Leaving a
+  deal and coming back starts a new game, whose count is 0.
 - A game earns gold exactly when it's solved with no hint counted, and silver when it's solved with
-  some. Recording a game never lowers a level's star or changes another level's record, and it
-  doesn't replace a game that the tab hasn't heard of.
+  some.
+- A game that's saved comes back the same, if the save is read just as it was written. It has the
+  same deal, every die where and how it lay, the same guesses and cross-outs, and the same count of
+  hints, up to four billion.
+- Adding a game to the save never lowers a star or changes another level's game. Nor does it replace
+  a game that differs from the one that the tab last saw. That goes by the save as it was just read,
+  so it doesn't cover a damaged save, or two tabs that save at the same instant. Either can lose
+  games and stars.
 
 **Guesses and cross-outs**
 
@@ -151,25 +159,25 @@ Each of these holds for a block of any shape, up to eight dice each way.
 - Back out ends just the latest guess, and chooses its slot. Every die is then where and how it lay
   at the marking, except that the guessed one is in the tray. That Undo and Redo bring back the
   right guesses to back out of is only tested.
-- Back out crosses out that way and no other. The cross-out counts on exactly those boards that have
-  all the other dice of the marking's block in the same slots, lying the same way.
+- Back out crosses out that way and no other. The cross-out counts exactly while all the other dice
+  that were in the block at the marking are in the same slots, lying the same way.
 - The ways that are left for a slot are exactly those that fit and aren't crossed out. A die is
-  listed for a cross exactly when it fits there, and only in crossed-out ways. Counting and showing
-  them is only tested.
+  due a cross exactly when it fits there, and only in crossed-out ways. Counting the ways is only
+  tested.
 - Which hint is given goes by the dice alone. The claims above about hopeless slots and solved
   blocks are about the dice alone too, so no guess or cross-out can change those.
 
 ### What's checked at run time
 
-Two claims hold because the dealer checks each deal, and deals again if the check fails: that no two
-dice are alike, and that its answer keeps the rules. That "alike" covers any two dice that could be
-rolled to match is proved.
+Three claims hold because the dealer checks what it has made, and tries again if the check fails:
+that each die has 21 pips, that no two dice are alike, and that the deal has a solution. That
+"alike" covers any two dice that could be rolled to match is proved.
 
 ### Where the proofs stop
 
-They cover a call only if it returns. Apart from the one about asking before a deal is left, they
-end at site/src/game/game.stet, which holds the page's state. They take on trust the few lines that
-say which cells touch and which number a face has. Those are tested, as is all that follows.
+They don't say that the code always finishes, or never panics. They take on trust the few lines that
+say which cells touch and which number a face has, and those are tested. Only the proof about
+asking before a deal is left reaches the page's controls, or its state in site/src/game/game.stet.
 
 ## What's only tested
 
