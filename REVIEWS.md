@@ -67,3 +67,76 @@ README.md names each of these, and an earlier ticket settled the causes of the l
   up to 14 pixels off each side. They fit at 360, which is what the ticket asks.
 
 I didn't try another browser or a real phone, or listen to the sounds.
+
+## 2027-01-09, a second review, of commit 2b9c972
+
+Two more bugs, one in saving and one in high contrast. I looked where the review above didn't, and
+didn't try its bugs or gaps again. The code hasn't changed since. All of this was seen in the built
+page, in Chromium.
+
+### Bugs
+
+**1. After a failed save, a tab stops saving once another tab has saved, though there's room
+again.** Every later move and star in that tab is lost. It's rare, since the storage has to have
+been full.
+
+- *Input.* Start with nothing saved.
+  1. Fill the site's storage from the console:
+
+         {let s='',n=1<<22;while(n){try{localStorage.junk=s+'x'.repeat(n);s=localStorage.junk}catch{n>>=1}}}
+
+  2. Choose Slab. The page says "Your changes couldn't be saved on this device." Press Dismiss.
+  3. Make room, with `delete localStorage.junk`.
+  4. Open a second tab, choose Step there, and close it.
+  5. In the first tab, choose Corner, and press Die 2, "Layer 2, B2", Roll up and Roll left. That
+     builds it, and the list of levels says "1 of 12 built". Reload.
+- *Right answer.* Corner keeps its gold star, which was won while there was room. README.md says,
+  "The browser keeps each level's game and star", and that a tab which has missed moves catches up.
+  The star is kept if step 4 is left out, or if the storage is never filled.
+- *What it did.* It said "0 of 12 built". No notice had come after the one that was dismissed. In a
+  longer run, the tab saved none of four hints, a win and two changes of level, over more than a
+  minute. Nor did it take up the other tab's game. If the notice isn't dismissed, it stays up, and
+  the star is lost just the same.
+
+**2. In a high-contrast theme, the Sound button is invisible, and the map doesn't show which slots
+are filled.** I used Chromium's emulation of `forced-colors: active`, in light and dark.
+
+- *Input.* Turn that on, open the Monolith at 1280×800, and press H twice and then Escape.
+- *Right answer.* Sound can be seen, as the other six tools can. The map tells an empty slot from a
+  full one, since it's how a player reaches those that are buried.
+- *What it did.* With the sound on, there's a blank gap between Hint and Help. The button's text,
+  icon and border are the color of the page. On the map, the 12 given dice, the player's 2 and the
+  empty slots that have no count are all the same blank square.
+
+### Smaller things, for the owner to decide
+
+- **A finger's drag does nothing if it sets off more sideways than up, even when the tray can't
+  scroll.** On a touch screen of 1180×820, open Ziggurat, and drag each die straight to "Layer 1,
+  C3" on the map. The first seven are set, and dice 11 and 13 aren't picked up.
+- **The west wall's tooltip covers most of Explode, and takes its click.** At 1280×800, rest the
+  mouse on West, move down to Explode and click. Nothing happens until a second click.
+- **A label can be hidden under Close up.** On a touch screen of 360×640, set the Monolith's first
+  11 dice, unrolled, in the map's first 11 empty slots, and explode it. One of the 24 labels, "8 ≠
+  0", can't be read. Setting just one die never did this, in 143 tries on the twelve levels.
+- **The right button rolls the chosen die.** A right press on it and a move sideways count as a
+  swipe, even with no button still down. The block and the tray take only the left. I couldn't try
+  it with a real context menu.
+
+### What I tried, and found sound
+
+- **The drawing, with its animation on.** I made 1,200 random clicks, drags and key presses over
+  the twelve levels, while a second tab took hints and changed the deal in mid-drag. After each
+  level, the block, the tray, the map and the totals matched a freshly loaded page's. Nothing was
+  logged as an error, and the page had stopped drawing.
+- **The dealer,** in a native build. It finished every 19th number from 25001 to 999999 on the last
+  six levels, which is 307,896 deals. Each left at least five dice to set.
+- **Saving.** With storage blocked, the game plays on, says that it can't save, and keeps each
+  level's game for the visit. A lone tab saves again once there's room. A move in the first moment
+  after a killed browser is reopened cost no other level its game or star. Play goes on offline.
+- **Undo.** After 1,005 rolls, it went back just 1,000, and Redo forward again, each to the right
+  roll.
+- **Keys and fingers.** Setting, rolling and taking out a die by keys alone. Caps Lock, and Enter
+  held on Hint, New dice and the winning move. A tap on every slot of the three largest maps at
+  360×640, two dice dragged at once, and a die dropped outside the window.
+
+I didn't try another browser, a real phone or a screen reader.
