@@ -60,6 +60,17 @@ pub fn needs(tab: BrowserTab) -> List<Text> {
 
 pub fn status(tab: BrowserTab) -> List<Text> { tab.texts(css(".notes p")) }
 
+// What the page says of a finished block, or nothing if it isn't finished.
+pub fn verdict(tab: BrowserTab) -> Text { tab.texts(css(".victory hgroup")).join("") }
+
+// A level's star, as the list of levels describes it.
+pub fn star(tab: BrowserTab, level: Level) -> Text {
+  tab.click(css("button.level"))
+  description = description_of(tab, level.title)
+  tab.click("Close")
+  description
+}
+
 pub fn click_all(tab: BrowserTab, labels: [Str]) {
   for label in labels { tab.click(label) }
 }

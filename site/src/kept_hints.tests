@@ -1,0 +1,76 @@
+// A deal's hints stay with its level and number, however it's left and reached again.
+import test_tabs { open_tab }
+import ./driver {
+  click_all, deal, go_to, go_to_deal, open_level, set_die, solve_corner, star, tray, verdict,
+}
+
+with test_tabs
+
+type Route = straight | after_a_reload | in_a_second_tab | by_new_dice
+
+test "a hint isn't forgiven by leaving its deal and coming back" {
+  set_time_limit(2m)
+  first = open_tab("/")
+  click_all(first, ["Hint", "Again with new dice"])
+  route: Route = each(:straight, :after_a_reload, :in_a_second_tab, :by_new_dice)
+  if route == :after_a_reload { first.reload() }
+  tab = if route == :in_a_second_tab { open_tab("/") } else { first }
+  go_to_deal(tab, if route == :by_new_dice { "999999" } else { "1" })
+  if route == :by_new_dice { tab.click("New dice") }
+  solve_corner(tab)
+  expect verdict(tab) == "Corner built With 1 hint." and star(tab, :corner) == "Built with hints"
+}
+
+test "each deal's hints add up over its visits, though its moves are lost" {
+  tab = open_level(:slab)
+  tab.click("Hint")
+  go_to_deal(tab, "2")
+  click_all(tab, ["Go to deal 2", "Hint", "Hint"])
+  go_to_deal(tab, "1")
+  tab.click("Go to deal 1")
+  tab.reload()
+  expect tray(tab).size == 3
+  click_all(tab, ["Hint", "Hint", "Hint"])
+  expect verdict(tab) == "Slab built With 4 hints."
+  go_to_deal(tab, "2")
+  click_all(tab, ["Hint", "Hint", "Hint"])
+  expect verdict(tab) == "Slab built With 5 hints."
+}
+
+test "a hint counts against no other deal or level, and takes no star away" {
+  tab = open_tab("/")
+  tab.click("Hint")
+  go_to_deal(tab, "40")
+  set_die(tab, 1, "Layer 2, B2", [2, 3, 1, 6, 5, 4])
+  expect verdict(tab) == "Corner built Without a hint."
+  expect star(tab, :corner) == "Built without a hint"
+  go_to_deal(tab, "1")
+  solve_corner(tab)
+  expect verdict(tab) == "Corner built With 1 hint."
+  expect star(tab, :corner) == "Built without a hint"
+  go_to(tab, :step)
+  click_all(tab, ["Hint", "Hint"])
+  expect deal(tab) == "Deal 1" and verdict(tab) == "Step built With 2 hints."
+}
+
+// What Hint and Undo on Corner left, when a save held only the hints of each level's latest game.
+const older_save = """
+  \{"level":"corner","levels":[["corner",\{"game":\{"deal":1,"dice":[
+  \{"slot":3,"pose":\{"top":"bottom","south":"south"}},\{"pose":\{"top":"top","south":"south"}},
+  \{"slot":1,"pose":\{"top":"bottom","south":"west"}},
+  \{"slot":2,"pose":\{"top":"bottom","south":"east"}},
+  \{"slot":6,"pose":\{"top":"top","south":"west"}},
+  \{"slot":5,"pose":\{"top":"bottom","south":"east"}},
+  \{"slot":4,"pose":\{"top":"east","south":"bottom"}},
+  \{"slot":0,"pose":\{"top":"bottom","south":"south"}}],
+  "trail":\{"guesses":[],"cross_outs":[]},"hints_used":1},"medal":"silver"}]]}
+  """
+
+test "an older save keeps the hints of the games that it holds" {
+  tab = open_tab("/")
+  tab.store(each(:unsent, :local), "block-of-dice", older_save, is_heard: false)
+  tab.reload()
+  for typed in ["2", "1"] { go_to_deal(tab, typed) }
+  solve_corner(tab)
+  expect verdict(tab) == "Corner built With 1 hint." and star(tab, :corner) == "Built with hints"
+}
