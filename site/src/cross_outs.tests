@@ -170,7 +170,7 @@ test "on every level, the counts, the crosses and the advice show what the model
       }
     }
 
-    var saved = Progress {}
+    var saved = Progress()
     saved.keep(level, SavedGame.of(walk.play, 1), :unearned)
     tab.store(:unsent, "block-of-dice", json.encode(saved))
     tab.press("escape")

@@ -135,9 +135,9 @@ pub fn set_die(tab: BrowserTab, number: Int, slot: Str, faces: [Int]) {
   tab.click(slot)
 }
 
-// Fills the empty slots of a level's first deal as its answer has them.
-pub fn finish_by_hand(tab: BrowserTab, level: Level) {
-  answer = dealer.deal(level, 1).answer
+// Fills the empty slots of a deal as its answer has them.
+pub fn finish_by_hand(tab: BrowserTab, level: Level, number: u32 = 1) {
+  answer = dealer.deal(level, number).answer
   for slot, occupant in answer.occupants {
     (die, name) = (occupant else continue, words.slot_name(answer.puzzle.shape, slot))
     if state_of(tab, name) != "vacant" { continue }

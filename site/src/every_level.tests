@@ -21,7 +21,7 @@ with test_tabs
 
 // Puts a game of a level's first deal in the browser's storage, from where the page takes it.
 fn store_game(tab: BrowserTab, level: Level, board: Board) {
-  var progress = Progress {}
+  var progress = Progress()
   progress.keep(level, SavedGame { dice: placings_of(board) }, :unearned)
   tab.store(:unsent, "block-of-dice", json.encode(progress))
 }

@@ -3,6 +3,7 @@ import test_tabs { open_tab }
 import ./driver {
   click_all, deal, go_to, go_to_deal, open_level, set_die, solve_corner, star, tray, verdict,
 }
+import ./puzzles/levels { Level }
 
 with test_tabs
 
@@ -73,4 +74,41 @@ test "an older save keeps the hints of the games that it holds" {
   for typed in ["2", "1"] { go_to_deal(tab, typed) }
   solve_corner(tab)
   expect verdict(tab) == "Corner built With 1 hint." and star(tab, :corner) == "Built with hints"
+}
+
+type Number = u32 where 1 <= it <= 3
+data Visit { in_second_tab: Bool, reloads: Bool, on_step: Bool, number: Number, hints: Bool }
+type Visits = List<Visit> where 2 <= it.size <= 6
+
+test "after any visits in two tabs, each deal has just the hints that were taken on it" (
+  visits: Visits,
+) {
+  set_time_limit(2m)
+  tabs = [open_level(:corner), open_level(:corner)]
+  var taken = Map<(Level, u32), Int>()
+  for visit in visits {
+    tab = tabs[if visit.in_second_tab { 1 } else { 0 }]
+    level: Level = if visit.on_step { :step } else { :corner }
+    if visit.reloads { tab.reload() }
+    go_to(tab, level)
+    go_to_deal(tab, "{visit.number}")
+    edit count = taken.get_or_insert((level, visit.number), 0)
+    if visit.hints {
+      click_all(tab, ["Hint", "Undo"])
+      count += 1
+    }
+  }
+
+  for (level, number), count in taken {
+    go_to(tabs[0], level)
+    go_to_deal(tabs[0], "{number}")
+    driver.finish_by_hand(tabs[0], level, number: number)
+    hints = if count == 0 { "Without a hint" } else { "With {count.with_noun("hint", "hints")}" }
+    expect verdict(tabs[0]) == "{level.title} built {hints}."
+  }
+
+  for level in [Level.corner, Level.step] {
+    is_gold = taken.any((visited, count) => visited.0 == level and count == 0)
+    expect (star(tabs[0], level) == "Built without a hint") == is_gold
+  }
 }

@@ -10,7 +10,7 @@ with test_tabs
 // Another tab takes a hint on the slab's second deal, and this one doesn't hear of it, as when it's
 // frozen or the news is still on its way.
 fn miss_a_hint(tab: BrowserTab) -> SavedGame {
-  var play = SavedGame { deal: 2 }.resume(:slab), saved = Progress {}
+  var play = SavedGame { deal: 2 }.resume(:slab), saved = Progress()
   play.take_hint()
   saved.keep(:slab, SavedGame.of(play, 2), :unearned)
   tab.store(:unsent, "block-of-dice", json.encode(saved), is_heard: false)
@@ -113,7 +113,7 @@ test "whatever another tab does meanwhile, a yes gives up just the deal that was
   click_all(tab, ["Hint", "New dice"])
 
   deal: u32 = each(1, 2, 3)
-  var play = SavedGame { deal }.resume(:step), saved = Progress {}
+  var play = SavedGame { deal }.resume(:step), saved = Progress()
   for _ in 0..each(0..=2) { play.take_hint() }
   saved.keep(:step, SavedGame.of(play, deal), :unearned)
   tab.store(:unsent, "block-of-dice", json.encode(saved))

@@ -10,7 +10,7 @@ import ./progress { Progress, SavedGame, medal_for, read_save }
 import ./sound
 
 // Earlier versions saved in `:local`. What they left stands in until this one's first save.
-var earlier_save = read_save(Storage.get(:local, "block-of-dice") else "") else Progress {}
+var earlier_save = read_save(Storage.get(:local, "block-of-dice") else "") else Progress()
 
 // `:unsent` is the area that outlasts a crash of the browser.
 live saved = storage.slot(

@@ -7,11 +7,24 @@ import ../rules/placing { Placing, placings_of }
 import ../rules/trail { Trail }
 import ./play { Play }
 
-pub data Progress { level: Level = :corner, levels: Map<Level, Record> = Map() }
+pub type Progress { pub readonly level: Level = :corner, pub readonly levels: Map<Level, Record> = Map() }
+  // No hint is ever forgotten.
+  claim every method {
+    every level: Level {
+      every deal: u32 { @record(level).hints_on(deal) >= (old self).record(level).hints_on(deal) }
+    }
+  }
+
 pub Progress is Json
+
+pub fn Progress.new() -> Progress { Progress {} }
 
 // A level's latest game, and the best that the player has ever done there.
 pub data Record { game: SavedGame = SavedGame {}, medal: Medal = :unearned }
+
+pub fn Record.hints_on(self, deal: u32) -> u32 {
+  if deal == @game.deal { @game.hints_used } else { 0 }
+}
 
 pub data SavedGame {
   deal: u32 = 1,
