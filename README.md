@@ -38,8 +38,8 @@ It's written in Stet, whose pages are experimental. It has only been tried in Ch
   may still be a dead end.
 - A die may be set where it doesn't fit. The gray dice are given, and never move.
 - Every puzzle has exactly one solution, and a hint makes one move toward it.
-- A block that's built without a hint earns a gold star, and otherwise a silver one. Undo and Start
-  over don't forgive a hint, and no later game lowers a star.
+- A block earns a gold star if its deal has never had a hint, and otherwise a silver one. Undo, Start
+  over and leaving the deal don't forgive a hint, and no later game lowers a star.
 - The browser keeps each level's game and star, even through a crash. If a part of the save can't
   be read, the other games and stars are kept. Undo goes back 1,000 moves, and isn't saved.
 - New dice asks first if an unfinished block has a die that's been rolled or set, a guess or a
@@ -48,7 +48,7 @@ It's written in Stet, whose pages are experimental. It has only been tried in Ch
 - Two tabs on one level follow each other's moves. If a tab has missed some, its own next move is
   dropped and it catches up. A dropped move earns no star, even if it would have won.
 - All twelve levels share one save, and a browser has no lock on it. So if two tabs save within a
-  few milliseconds, one's move or star can be lost, even on different levels.
+  few milliseconds, one's move, hint or star can be lost, even on different levels.
 
 ### Deals and their numbers
 
@@ -58,8 +58,9 @@ It's written in Stet, whose pages are experimental. It has only been tried in Ch
   Cancel, and no key in the box plays the game.
 - Go opens that deal of the same level, with its dice as dealt, no guesses or cross-outs, and
   nothing to undo. The number that's already open only closes the box.
-- Each level keeps one game, so a deal that has been played before starts afresh too. It's a new
-  game, in which the hints of an earlier visit aren't counted.
+- Each level keeps one game, so a deal that has been played before starts afresh too. But its hints
+  stay with its level and number. They add up over all visits, in any tab and through reloads, and
+  count against no other deal. An older save keeps the hints of the games that it holds.
 - Go closes the box, and asks first just when New dice would. Both questions name the deal that's
   being left, and say that its moves will be lost. A yes does nothing if another tab has gone to
   another deal meanwhile.
@@ -124,7 +125,8 @@ tested.
   can be typed as it's shown.
 - The number after a deal's is one more, or 1 from 999999 up.
 - A new game of a level and a number has the dealer's puzzle for them, with its dice as dealt, no
-  guesses, cross-outs or hints, and nothing to undo or redo.
+  guesses or cross-outs, and nothing to undo or redo. It has just the hints that the save holds for
+  that deal.
 - A game has something to lose exactly when it's unfinished, and has a die that isn't as dealt, a
   guess or a cross-out. Moves that only Undo or Redo could bring back don't count.
 - New dice and Go open another deal only after finding nothing to lose, or being told yes. That they
@@ -138,17 +140,16 @@ tested.
 - On a block that isn't solved, a hint brings one slot a move nearer to the answer, and sets no
   other back. If the block could be finished as it stood, a hint moves no die that's in it. On a
   solved block it does nothing.
-- Each hint adds one to the game's count of hints, and no other move changes that count. Leaving a
-  deal and coming back starts a new game, whose count is 0.
+- Each hint adds one to the game's count of hints, and no other move changes that count.
 - A game earns gold exactly when it's solved with no hint counted, and silver when it's solved with
-  some.
+  some. So a deal for which the save holds a hint can't earn gold, whether it's gone to or resumed.
 - A game that's saved comes back the same, if the save is read just as it was written. It has the
   same deal, every die where and how it lay, the same guesses and cross-outs, and the same count of
   hints, up to four billion.
-- Adding a game to the save never lowers a star or changes another level's game. Nor does it replace
-  a game that differs from the one that the tab last saw. That goes by the save as it was just read,
-  so it doesn't cover a damaged save, or two tabs that save at the same instant. Either can lose
-  games and stars.
+- Adding a game to the save never lowers a star or any deal's count of hints, and changes no other
+  deal's count and no other level's game. Nor does it replace a game that differs from the one that
+  the tab last saw. That goes by the save as it was just read, so it doesn't cover a damaged save, or
+  two tabs that save at the same instant. Either can lose games, hints and stars.
 
 **Guesses and cross-outs**
 
@@ -204,6 +205,7 @@ dealer's one answer.
 - That undo and redo bring back the right board, guesses and cross-outs, that each choice sets the
   die in the slot that was meant, and which slot a hint picks first.
 - That each move is saved, that a save survives JSON and a reload, and that tabs follow each other.
+  That the page counts each deal's hints through random visits in two tabs.
 - That a damaged save is read as far as it can be, and that an earlier version's is carried over.
   A test checks that the save is in the storage that outlasts a crash. A real one was only tried by
   hand.

@@ -1,4 +1,5 @@
 // A deal's hints stay with its level and number, however it's left and reached again.
+import random
 import test_tabs { open_tab }
 import ./driver {
   click_all, deal, go_to, go_to_deal, open_level, set_die, solve_corner, star, tray, verdict,
@@ -76,24 +77,18 @@ test "an older save keeps the hints of the games that it holds" {
   expect verdict(tab) == "Corner built With 1 hint." and star(tab, :corner) == "Built with hints"
 }
 
-type Number = u32 where 1 <= it <= 3
-data Visit { in_second_tab: Bool, reloads: Bool, on_step: Bool, number: Number, hints: Bool }
-type Visits = List<Visit> where 2 <= it.size <= 6
-
-test "after any visits in two tabs, each deal has just the hints that were taken on it" (
-  visits: Visits,
-) {
-  set_time_limit(2m)
+test "after any visits in two tabs, each deal has just the hints that were taken on it" {
+  set_time_limit(5m)
   tabs = [open_level(:corner), open_level(:corner)]
-  var taken = Map<(Level, u32), Int>()
-  for visit in visits {
-    tab = tabs[if visit.in_second_tab { 1 } else { 0 }]
-    level: Level = if visit.on_step { :step } else { :corner }
-    if visit.reloads { tab.reload() }
+  var taken = Map<(Level, u32), Int>(), rng = random.new(each(1..=4))
+  for _ in 0..10 {
+    (tab, level) = (tabs[rng.below(2)], [Level.corner, Level.step][rng.below(2)])
+    number = u32(1 + rng.below(3))
+    if rng.below(4) == 0 { tab.reload() }
     go_to(tab, level)
-    go_to_deal(tab, "{visit.number}")
-    edit count = taken.get_or_insert((level, visit.number), 0)
-    if visit.hints {
+    go_to_deal(tab, "{number}")
+    edit count = taken.get_or_insert((level, number), 0)
+    if rng.below(2) == 0 {
       click_all(tab, ["Hint", "Undo"])
       count += 1
     }

@@ -76,7 +76,7 @@ pub fn open(next: Level) {
 
 // Starts a deal of this level afresh, in place of the level's game.
 pub fn open_deal(number: DealNumber) {
-  resume(SavedGame { deal: number })
+  resume(@saved.value.record(@level).fresh_game(number))
   save()
 }
 

@@ -7,11 +7,16 @@ import ../rules/placing { Placing, placings_of }
 import ../rules/trail { Trail }
 import ./play { Play }
 
-pub type Progress { pub readonly level: Level = :corner, pub readonly levels: Map<Level, Record> = Map() }
+pub type Progress {
+  pub readonly level: Level = :corner,
+  pub readonly levels: Map<Level, Record> = Map(),
+}
   // No hint is ever forgotten.
   claim every method {
     every level: Level {
-      every deal: u32 { @record(level).hints_on(deal) >= (old self).record(level).hints_on(deal) }
+      every deal: u32 {
+        @record(level).hints_on(deal) >= (old self).record(level).hints_on(deal)
+      }
     }
   }
 
@@ -19,11 +24,42 @@ pub Progress is Json
 
 pub fn Progress.new() -> Progress { Progress {} }
 
-// A level's latest game, and the best that the player has ever done there.
-pub data Record { game: SavedGame = SavedGame {}, medal: Medal = :unearned }
+// A level's latest game, the best that the player has ever done there, and how many hints its other
+// deals have had, by their numbers.
+pub type Record {
+  pub readonly game: SavedGame = SavedGame {},
+  pub readonly medal: Medal = :unearned,
+  other_hints: Map<u32, u32> = Map(),
+}
+  claim not @other_hints.has(@game.deal)
+
+pub Record is Json
 
 pub fn Record.hints_on(self, deal: u32) -> u32 {
-  if deal == @game.deal { @game.hints_used } else { 0 }
+  if deal == @game.deal { @game.hints_used } else { @other_hints.get(deal) else 0 }
+}
+
+// The game that a visit to a deal begins with.
+pub fn Record.fresh_game(self, deal: u32) -> SavedGame {
+  SavedGame { deal, hints_used: @hints_on(deal) }
+}
+
+fn Record.raise_hints(edit self, deal: u32, count: u32) {
+  if count <= @hints_on(deal) { return }
+  if deal == @game.deal { @game.hints_used = count } else { @other_hints[deal] = count }
+}
+
+fn Record.raise_medal(edit self, medal: Medal) {
+  if Int(medal) > Int(@medal) { @medal = medal }
+}
+
+// Both deals keep their hints, even any that the new game doesn't know of.
+fn Record.replace_game(edit self, game: SavedGame) {
+  (left_deal, left_hints) = (copy @game.deal, copy @game.hints_used)
+  hints_used = max(game.hints_used, @hints_on(game.deal))
+  _ = @other_hints.swap_remove(game.deal)
+  @game = SavedGame { ..game, hints_used }
+  @raise_hints(left_deal, left_hints)
 }
 
 pub data SavedGame {
@@ -54,16 +90,19 @@ pub fn medal_for(play: Play) -> Medal {
 
 pub fn read_save(text: Str) -> Progress? { json.try_decode<Progress>(text) else salvage(text) }
 
-// A save may be damaged, or from a version with other levels. Each star and game stands by itself.
+// A save may be damaged, or from a version with other levels. Each part of it stands by itself.
 fn salvage(text: Str) -> Progress? {
   raw = try json.try_decode<RawProgress>(text)
   var found = Progress { level: read_part<Level>(raw.level) else :corner }
   for (name, record) in raw.levels {
     level = read_part<Level>(name) else continue
-    found.levels[level] = Record {
-      game: read_part<SavedGame>(record.game) else SavedGame {},
-      medal: read_part<Medal>(record.medal) else :unearned,
+    var kept = Record { medal: read_part<Medal>(record.medal) else :unearned }
+    if read_part<SavedGame>(record.game) is some(game) { kept.replace_game(game) }
+    for entry in (read_part<List<RawJson>>(record.other_hints) else []) {
+      if read_part<(u32, u32)>(entry) is some((deal, count)) { kept.raise_hints(deal, count) }
     }
+
+    found.levels[level] = kept
   }
 
   found
@@ -72,7 +111,7 @@ fn salvage(text: Str) -> Progress? {
 data RawProgress { level: RawJson?, levels: List<(RawJson, RawRecord)> }
 RawProgress is Json
 
-data RawRecord { game: RawJson?, medal: RawJson? }
+data RawRecord { game: RawJson?, medal: RawJson?, other_hints: RawJson? }
 
 fn read_part<T: Json + Owned>(part: RawJson?) -> T? { json.try_decode<T>(json.encode(try part)) }
 
@@ -82,11 +121,22 @@ pub fn Progress.keep(edit self, level: Level, game: SavedGame, medal: Medal) {
   // No medal is ever lost, and no other level is touched.
   claim Int(@record(level).medal) == max(Int(medal), Int(old @record(level).medal))
   claim every other: Level { other == level or @record(other) == old @record(other) }
-  claim @record(level).game == game and @level == level
+  claim is_kept(game, old @record(level), @record(level)) and @level == level
 
-  earlier = @record(level).medal
-  @levels[level] = Record { game, medal: if Int(medal) > Int(earlier) { medal } else { earlier } }
+  var record = @record(level)
+  record.replace_game(game)
+  record.raise_medal(medal)
+  @levels[level] = record
   @level = level
+}
+
+// The record has this game, with any more hints that its deal had had, and they count against no
+// other deal.
+spec fn is_kept(game: SavedGame, before: Record, after: Record) -> Bool {
+  after.game == SavedGame { ..game, hints_used: max(game.hints_used, before.hints_on(game.deal)) }
+    and every deal: u32 {
+      deal == game.deal or after.hints_on(deal) == before.hints_on(deal)
+    }
 }
 
 // `known` is the level's game as this tab last heard of it. If another tab has played on since
@@ -102,7 +152,7 @@ pub fn Progress.keep_unless_overtaken(
   claim if is_overtaken {
     @record(level) == old @record(level)
   } else {
-    @record(level).game == game
+    is_kept(game, old @record(level), @record(level))
       and Int(@record(level).medal) == max(Int(medal), Int(old @record(level).medal))
   }
 
@@ -140,14 +190,26 @@ pub proof fn comes_back(play: Play, level: Level, number: u32) {
   }
 }
 
-// A deal that's gone to is the dealer's for that level and number, with nothing left of any game.
-pub proof fn starts_afresh(level: Level, number: u32) {
-  claim if SavedGame { deal: number }.resume(level) returns fresh {
+// A deal that's gone to is the dealer's for that level and number, with nothing left of any game
+// but its hints.
+pub proof fn starts_afresh(record: Record, level: Level, number: u32) {
+  claim if record.fresh_game(number).resume(level) returns fresh {
     fresh.deal == dealer.deal(level, number)
       and fresh.board == fresh.deal.start
       and fresh.trail == Trail {}
-      and fresh.hints_used == 0
+      and fresh.hints_used == record.hints_on(number)
       and not fresh.history.can_undo()
       and not fresh.history.can_redo()
+  }
+}
+
+// A deal that has had a hint never earns gold, whether it's gone to or resumed. No move lowers a
+// game's count of hints, so `later` stands for whatever is played from there.
+pub proof fn is_never_gold(record: Record, level: Level, number: u32, later: Play) {
+  require record.hints_on(number) > 0
+  claim every game in [record.fresh_game(number), record.game] {
+    if game.deal == number and game.resume(level) returns start {
+      later.hints_used < start.hints_used or medal_for(later) != :gold
+    }
   }
 }

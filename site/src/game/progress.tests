@@ -103,3 +103,10 @@ test "whichever word of a save is spoiled, only the star or the game that it's i
     }
   }
 }
+
+test "other deals' hints outlast a game that can't be read, and count in the one that replaces it" {
+  game = each(`"game":null,`, `"game":{"deal":7,"dice":7},`, "")
+  text = `{"levels":[["slab",{` + game + `"other_hints":[[1,2],[3,4]]}]]}`
+  record = (read_save(text) else Progress {}).record(:slab)
+  expect record.game == SavedGame { deal: 1, hints_used: 2 } and record.hints_on(3) == 4
+}

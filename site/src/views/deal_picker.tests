@@ -175,7 +175,7 @@ test "Go asks just when New dice does" {
   expect deal(tab) == if asks { "Deal 1" } else { "Deal 2" }
 }
 
-test "a deal that's played again has none of its cross-outs or hints, and the star is kept" {
+test "a deal that's played again has none of its cross-outs, and its hints and the star are kept" {
   tab = open_tab("/")
   click_all(tab, ["Die 2", "Layer 2, B2", "Guess", "Back out"])
   go_to_deal(tab, "2")
@@ -189,7 +189,7 @@ test "a deal that's played again has none of its cross-outs or hints, and the st
   for typed in ["2", "1"] { go_to_deal(tab, typed) }
   expect stored(tab).contains("silver")
   driver.solve_corner(tab)
-  expect tab.texts(css(".victory hgroup")) == ["Corner built Without a hint."]
+  expect tab.texts(css(".victory hgroup")) == ["Corner built With 1 hint."]
 }
 
 test "an old save opens at the deal that it had, even one that can't be typed" {

@@ -79,7 +79,7 @@ pub view Help(on.close) {
       </li>
       <li>
         "Each level keeps one game. When you leave a deal its moves are lost, and it starts afresh "
-        "if you come back."
+        "if you come back. Its hints still count."
       </li>
     </ul>
     <div class="wide-only">
