@@ -1,9 +1,11 @@
 // A deal's hints stay with its level and number, however it's left and reached again.
+import json
 import random
 import test_tabs { open_tab }
 import ./driver {
   click_all, deal, go_to, go_to_deal, open_level, set_die, solve_corner, star, tray, verdict,
 }
+import ./game/progress { Progress, SavedGame }
 import ./puzzles/levels { Level }
 
 with test_tabs
@@ -106,4 +108,17 @@ test "after any visits in two tabs, each deal has just the hints that were taken
     is_gold = taken.any((visited, count) => visited.0 == level and count == 0)
     expect (star(tabs[0], level) == "Built without a hint") == is_gold
   }
+}
+
+test "a hint counts in a tab that hasn't heard of it, though the level's game looks the same" {
+  tab = open_level(:step)
+  go_to(tab, :corner)
+  var saved = json.decode<Progress>(tab.stored(:unsent, "block-of-dice") else "")
+  game = saved.record(:corner).game
+  saved.keep(:corner, SavedGame { deal: 2, hints_used: 1 }, :unearned)
+  saved.keep(:corner, game, :unearned)
+  tab.store(:unsent, "block-of-dice", json.encode(saved), is_heard: false)
+  go_to_deal(tab, "2")
+  driver.finish_by_hand(tab, :corner, number: 2)
+  expect verdict(tab) == "Corner built With 1 hint." and star(tab, :corner) == "Built with hints"
 }

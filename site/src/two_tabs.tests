@@ -166,3 +166,12 @@ test "a tab that has missed another's moves doesn't go to a deal over them" {
   go_to_deal(tab, "7")
   expect stored(tab).record(:slab).game == newer and driver.deal(tab) == "Deal 2"
 }
+
+test "a tab that has missed another level's star still shows its own next move" {
+  tab = driver.open_level(:step)
+  var saved = stored(tab)
+  saved.keep(:slab, SavedGame {}, :gold)
+  tab.store(:unsent, "block-of-dice", json.encode(saved), is_heard: false)
+  tab.click("Hint")
+  expect tray(tab).size == 1 and tab.is_enabled("Undo")
+}
