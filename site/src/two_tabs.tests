@@ -175,3 +175,22 @@ test "a tab that has missed another level's star still shows its own next move" 
   tab.click("Hint")
   expect tray(tab).size == 1 and tab.is_enabled("Undo")
 }
+
+test "a missed save that leaves a tab's game alone makes no difference to what its next step does" {
+  set_time_limit(2m)
+  step = each("Hint", "Roll up", "Take out", "Guess", "Undo", "Start over", "New dice")
+  tabs = [open_tab("/", browser: "missed"), open_tab("/", browser: "alone")]
+  for tab in tabs { click_all(tab, ["Die 2", "Layer 2, B2"]) }
+  var saved = stored(tabs[0])
+  saved.keep(:slab, SavedGame { deal: 5 }, :gold)
+  tabs[0].store(:unsent, "block-of-dice", json.encode(saved), is_heard: false)
+
+  for tab in tabs { tab.click(step) }
+  if step == "New dice" {
+    for tab in tabs { tab.click("Deal new dice") }
+  }
+
+  expect tabs[0].screen() == tabs[1].screen()
+  expect stored(tabs[0]).record(:corner) == stored(tabs[1]).record(:corner)
+  expect stored(tabs[0]).record(:slab) == saved.record(:slab)
+}
