@@ -46,7 +46,8 @@ It's written in Stet, whose pages are experimental. It has only been tried in Ch
   cross-out. Start over doesn't ask. It can be undone until the page is reloaded, or the level or
   the deal is left.
 - Two tabs on one level follow each other's moves. If a tab has missed some, its own next move is
-  dropped and it catches up. A dropped move earns no star, even if it would have won.
+  dropped and it catches up. A dropped move earns no star, even if it would have won. Missing a move
+  on another level costs nothing.
 - All twelve levels share one save, and a browser has no lock on it. So if two tabs save within a
   few milliseconds, one's move, hint or star can be lost, even on different levels.
 

@@ -18,8 +18,12 @@ live saved = storage.slot(
   @earlier_save,
   from_text: read_save,
   area: :unsent,
-  on.outside_change: follow_other_tab(),
+  on.outside_change: if not @is_saving { follow_other_tab() },
 )
+
+// The slot tells of a save that it had missed before it makes a change. Following it then would take
+// back the move that's being saved.
+var is_saving = false
 
 pub var level = @saved.value.level
 pub var deal_number = @saved.value.record(@level).game.deal
@@ -104,7 +108,10 @@ fn resume(game: SavedGame) {
 fn save() {
   (current, game, medal) = (@level, SavedGame.of(@play, @deal_number), medal_for(@play))
   known = copy @saved.value.record(current).game
+  @is_saving = true
   @saved.change(it => it.keep_unless_overtaken(current, known, game, medal))
+  @is_saving = false
+  follow_other_tab()
 }
 
 // If another tab has played this level, its moves come here, or the next save would erase them.
