@@ -1,6 +1,10 @@
 // What's kept when the browser's storage has been full for a while.
-import test_tabs { open_tab }
-import ./driver { go_to, solve_corner, star, tray, verdict }
+import json
+import random
+import test_tabs { BrowserTab, open_tab }
+import ./driver { go_to, open_level, solve_corner, star, tray, verdict }
+import ./game/progress { Progress }
+import ./puzzles/levels { Level }
 
 with test_tabs
 
@@ -29,4 +33,31 @@ test "once there's room a tab saves again, and keeps what another has saved mean
   expect tray(first).size == 1
   first.click("Hint")
   expect verdict(first) == "Step built With 2 hints."
+}
+
+fn stored(tab: BrowserTab) -> Progress {
+  json.decode<Progress>(tab.stored(:unsent, "block-of-dice") else "")
+}
+
+test "however the storage fills and clears, a move that has room is saved, and no hint is lost" {
+  set_time_limit(5m)
+  levels = [Level.gatehouse, Level.viaduct]
+  tabs = [open_level(levels[0]), open_level(levels[1])]
+  var saved = [0, 0], unsaved = [[0, 0], [0, 0]], rng = random.new(each(1..=4))
+  for _ in 0..9 {
+    (player, at, is_full) = (rng.below(2), rng.below(2), rng.below(5) < 2)
+    (tab, level) = (tabs[player], levels[at])
+    for it in tabs { it.set_storage_full(is_full) }
+    go_to(tab, level)
+    dice_left = tray(tab).size
+    tab.click("Hint")
+    expect tray(tab).size == dice_left - 1
+    unsaved[player][at] += 1
+    if is_full { continue }
+
+    for i in 0..2 { saved[i] += replace(edit unsaved[player][i], 0) }
+    progress = stored(tab)
+    expect progress.record(level).game.resume(level).board.tray().size == dice_left - 1
+    expect levels.map(it => Int(progress.record(it).hints_on(1))) == saved
+  }
 }
