@@ -48,6 +48,12 @@ It's written in Stet, whose pages are experimental. It has only been tried in Ch
 - Two tabs on one level follow each other's moves. If a tab has missed some, its own next move is
   dropped and it catches up. A dropped move earns no star, even if it would have won. Missing a move
   on another level costs nothing.
+- When there's no room to save, the page says so, and the game goes on. Once there's room, every move
+  and star is saved again, and what other tabs have saved meanwhile is kept.
+- Moves that were made with no room are only in their tab, and are lost with their hints and stars if
+  it's closed or reloaded first. Its next move or change of level that has room saves them all. But
+  if another tab has saved a game on their level meanwhile, even just by choosing it for the first
+  time, that game takes their place. Their hints and star are still kept.
 - All twelve levels share one save, and a browser has no lock on it. So if two tabs save within a
   few milliseconds, one's move, hint or star can be lost, even on different levels.
 
@@ -151,6 +157,9 @@ tested.
   deal's count and no other level's game. Nor does it replace a game that differs from the one that
   the tab last saw. That goes by the save as it was just read, so it doesn't cover a damaged save, or
   two tabs that save at the same instant. Either can lose games, hints and stars.
+- When what a tab had no room for is added to the save, each level that it played gets the better
+  star and both tabs' hints, and has that tab's game unless another has been saved. No other level
+  changes. That the page then saves this, and every later move, is only tested.
 
 **Guesses and cross-outs**
 
@@ -206,7 +215,8 @@ dealer's one answer.
 - That undo and redo bring back the right board, guesses and cross-outs, that each choice sets the
   die in the slot that was meant, and which slot a hint picks first.
 - That each move is saved, that a save survives JSON and a reload, and that tabs follow each other.
-  That the page counts each deal's hints through random visits in two tabs.
+  That the page counts each deal's hints through random visits in two tabs, and saves each move that
+  has room while the storage fills and clears at random.
 - That a damaged save is read as far as it can be, and that an earlier version's is carried over.
   A test checks that the save is in the storage that outlasts a crash. A real one was only tried by
   hand.

@@ -3,7 +3,7 @@ import json
 import random
 import test_tabs { BrowserTab, open_tab }
 import ./driver { go_to, open_level, solve_corner, star, tray, verdict }
-import ./game/progress { Progress }
+import ./game/progress { Progress, SavedGame }
 import ./puzzles/levels { Level }
 
 with test_tabs
@@ -60,4 +60,67 @@ test "however the storage fills and clears, a move that has room is saved, and n
     expect progress.record(level).game.resume(level).board.tray().size == dice_left - 1
     expect levels.map(it => Int(progress.record(it).hints_on(1))) == saved
   }
+}
+
+test "what was played with no room is saved with the next move, whatever another tab has saved" {
+  set_time_limit(2m)
+  first = open_tab("/")
+  first.set_storage_full(true)
+  solve_corner(first)
+  go_to(first, :slab)
+  first.click("Hint")
+  first.set_storage_full(false)
+
+  second = open_level(:step)
+  second.click("Hint")
+  first.click("Hint")
+  first.reload()
+  expect tray(first).size == 1 and star(first, :corner) == "Built without a hint"
+  go_to(first, :step)
+  expect tray(first).size == 1
+}
+
+test "moves that had no room give way to another tab's on that level, but their hints and star stay" {
+  set_time_limit(2m)
+  first = open_level(:slab)
+  first.set_storage_full(true)
+  driver.click_all(first, ["Hint", "Hint", "Hint"])
+  first.set_storage_full(false)
+
+  second = open_tab("/")
+  second.click("Hint")
+  expect tray(first) == tray(second) and tray(first).size == 2
+  first.click("Hint")
+  expect star(second, :slab) == "Built with hints"
+  second.click("Hint")
+  expect verdict(second) == "Slab built With 6 hints."
+}
+
+test "after a failed save, a tab that has missed another's doesn't save over it" {
+  set_time_limit(2m)
+  tab = open_level(:slab)
+  tab.set_storage_full(true)
+  tab.click("Hint")
+  tab.set_storage_full(false)
+
+  var theirs = stored(tab)
+  level: Level = each(:step, :slab)
+  theirs.keep(level, SavedGame { deal: 5 }, :gold)
+  tab.store(:unsent, "block-of-dice", json.encode(theirs), is_heard: false)
+  tab.click("Hint")
+  record = stored(tab).record(level)
+  expect record.game == SavedGame { deal: 5 } and record.medal == :gold
+  expect stored(tab).record(:slab).hints_on(1) == if level == :slab { 1 } else { 2 }
+  expect tray(tab).size == if level == :slab { 3 } else { 1 }
+}
+
+test "the choice of sound is saved again too" {
+  (first, second) = (open_tab("/"), open_tab("/"))
+  first.set_storage_full(true)
+  driver.click_all(first, ["Sound", "Sound"])
+  first.set_storage_full(false)
+  driver.click_all(second, ["Sound", "Sound"])
+  first.click("Sound")
+  first.reload()
+  expect first.attribute("Sound", "aria-pressed") == "false"
 }

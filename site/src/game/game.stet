@@ -1,33 +1,19 @@
 // The game that's on the page. The views read it here, and change it through these functions.
-import storage
 import ../puzzles/deal_numbers { DealNumber }
 import ../puzzles/levels { Level }
 import ../rules/fit
 import ../rules/judge
 import ../rules/side { Side }
 import ./play { Play }
-import ./progress { Progress, SavedGame, medal_for, read_save }
+import ./progress { SavedGame, medal_for }
+import ./saving
 import ./sound
 
-// Earlier versions saved in `:local`. What they left stands in until this one's first save.
-var earlier_save = read_save(Storage.get(:local, "block-of-dice") else "") else Progress()
+live saved = saving.browser_save(on.change: follow_other_tab())
 
-// `:unsent` is the area that outlasts a crash of the browser.
-live saved = storage.slot(
-  "block-of-dice",
-  @earlier_save,
-  from_text: read_save,
-  area: :unsent,
-  on.outside_change: if not @is_saving { follow_other_tab() },
-)
-
-// The slot tells of a save that it had missed before it makes a change. Following it then would take
-// back the move that's being saved.
-var is_saving = false
-
-pub var level = @saved.value.level
-pub var deal_number = @saved.value.record(@level).game.deal
-pub var play = @saved.value.record(@level).game.resume(@level)
+pub var level = @saved.progress.level
+pub var deal_number = @saved.progress.record(@level).game.deal
+pub var play = @saved.progress.record(@level).game.resume(@level)
 
 // The slot that the pointer or the keyboard's focus is on.
 pub var pointed_slot: Int? = none
@@ -35,7 +21,7 @@ pub var pointed_slot: Int? = none
 // How many blocks have been finished since the page was opened.
 pub var wins = 0
 
-pub live progress = @saved.value
+pub live progress = @saved.progress
 pub live board = @play.board
 pub live trail = @play.trail
 pub live seams = judge.seams(@board)
@@ -74,13 +60,13 @@ pub fn take_hint() { change(it => it.take_hint()) }
 // Goes to a level, as the player last left it.
 pub fn open(next: Level) {
   @level = next
-  resume(@saved.value.record(next).game)
+  resume(@saved.progress.record(next).game)
   save()
 }
 
 // Starts a deal of this level afresh, in place of the level's game.
 pub fn open_deal(number: DealNumber) {
-  resume(@saved.value.record(@level).fresh_game(number))
+  resume(@saved.progress.record(@level).fresh_game(number))
   save()
 }
 
@@ -106,16 +92,11 @@ fn resume(game: SavedGame) {
 }
 
 fn save() {
-  (current, game, medal) = (@level, SavedGame.of(@play, @deal_number), medal_for(@play))
-  known = copy @saved.value.record(current).game
-  @is_saving = true
-  @saved.change(it => it.keep_unless_overtaken(current, known, game, medal))
-  @is_saving = false
-  follow_other_tab()
+  @saved.keep(@level, SavedGame.of(@play, @deal_number), medal_for(@play))
 }
 
 // If another tab has played this level, its moves come here, or the next save would erase them.
 fn follow_other_tab() {
-  record = @saved.value.levels.get(@level) else return
+  record = @saved.progress.levels.get(@level) else return
   if record.game != SavedGame.of(@play, @deal_number) { resume(record.game) }
 }

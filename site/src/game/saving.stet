@@ -1,0 +1,76 @@
+// Keeps the player's progress in the browser, where every tab shares it.
+import storage
+import ../puzzles/levels { Level }
+import ./progress { Medal, Progress, SavedGame, read_save }
+
+const save_key = "block-of-dice"
+
+// This tab's progress, and the save that it was last brought up to date with.
+data Unsaved { progress: Progress, stored: Progress }
+
+// `on.change` runs after each `keep`, and whenever another tab's save has been taken in.
+pub helper browser_save(on.change) {
+  // Earlier versions saved in `:local`. What they left stands in until this one's first save.
+  var earlier = read_save(Storage.get(:local, save_key) else "") else Progress()
+
+  // `:unsent` is the area that outlasts a crash of the browser.
+  live slot = storage.slot(
+    save_key,
+    @earlier,
+    from_text: read_save,
+    area: :unsent,
+    on.outside_change: if not @is_saving { on.change() },
+  )
+
+  // The slot tells of a save that it had missed before it makes a change. Following it then would
+  // take back the move that's being saved.
+  var is_saving = false
+
+  // Once a save has failed, the slot neither takes in another tab's nor adds to it. So until one
+  // succeeds, both are done here.
+  var unsaved: Unsaved? = none
+
+  live other_tabs = storage.watch(
+    save_key,
+    on.outside_change: if @unsaved is not none {
+      catch_up()
+      on.change()
+    },
+  )
+
+  pub live progress = @unsaved?.progress else @slot.value
+
+  pub fn keep(level: Level, game: SavedGame, medal: Medal) {
+    known = copy @progress.record(level).game
+    @is_saving = true
+    catch_up()
+    if @unsaved is none {
+      @slot.change(it => it.keep_unless_overtaken(level, known, game, medal))
+    } else {
+      var next = copy @progress
+      next.keep_unless_overtaken(level, known, game, medal)
+      @slot.set(next)
+    }
+
+    @unsaved = if @slot.has_failed {
+      Unsaved { progress: @slot.value, stored: stored() }
+    } else {
+      none
+    }
+
+    @is_saving = false
+    on.change()
+  }
+
+  fn catch_up() {
+    mine = @unsaved else return
+    latest = stored()
+    var merged = copy latest
+    merged.add_unsaved(mine.stored, mine.progress)
+    @unsaved = Unsaved { progress: merged, stored: latest }
+  }
+
+  fn stored() -> Progress {
+    read_save(Storage.get(:unsent, save_key) else "") else @earlier
+  }
+}
