@@ -1,0 +1,52 @@
+// What the page makes of a save that it can't read, or can read only in part.
+import test_tabs { BrowserTab, TabStorageArea, css, open_tab }
+import ./driver { deal, go_to, star }
+
+with test_tabs
+
+const notice = "Your saved games couldn't be read."
+
+fn save_with(entry: Str) -> Text {
+  `{"level":"slab","levels":[["corner",{"medal":"gold"}],`
+    + entry
+    + `,["slab",{"game":{"deal":7}}]]}`
+}
+
+fn open_on(save: Str, area: TabStorageArea = :unsent) -> BrowserTab {
+  tab = open_tab("/")
+  tab.store(area, "block-of-dice", save, is_heard: false)
+  tab.reload()
+  tab
+}
+
+fn place(tab: BrowserTab) -> Text { "{tab.texts(css("button.level")).join("")}, {deal(tab)}" }
+
+test "an entry that can't be read costs no other level its game or star" {
+  set_time_limit(2m)
+  tab = open_on(save_with(each(`["step",null]`, `["step","x"]`, `["step"]`, "7")))
+  for _ in 0..2 {
+    expect place(tab) == "3. Slab, Deal 7" and not tab.is_visible(notice)
+    expect star(tab, :corner) == "Built without a hint" and star(tab, :step) == "Not built yet"
+    tab.click("Hint")
+    tab.reload()
+  }
+
+  go_to(tab, :step)
+  expect deal(tab) == "Deal 1"
+}
+
+test "a save that can't be read at all starts afresh, and the page says so until it's dismissed" {
+  set_time_limit(2m)
+  whole = save_with(`["step",null]`)
+  damaged = each(whole[..whole.size - 1], "", "null", `{"levels":7}`, `{"levels":null}`)
+  tab = open_on(damaged, area: each(:unsent, :local))
+  expect place(tab) == "1. Corner, Deal 1" and tab.is_visible(notice)
+  tab.click("Hint")
+  test_tabs.wait(1m)
+  expect tab.is_visible(notice)
+  tab.click("Dismiss")
+  tab.reload()
+  expect star(tab, :corner) == "Built with hints" and not tab.is_visible(notice)
+}
+
+test "a first visit has no notice" { expect not open_tab("/").is_visible(notice) }
