@@ -110,3 +110,41 @@ test "other deals' hints outlast a game that can't be read, and count in the one
   record = (read_save(text) else Progress {}).record(:slab)
   expect record.game == SavedGame { deal: 1, hints_used: 2 } and record.hints_on(3) == 4
 }
+
+// Any JSON, by itself or as a part of an entry that has a level's name.
+type Damage =
+  | entry(json.Sample)
+  | record(Level, json.Sample)
+  | every_part(Level, json.Sample)
+  | name_alone(Level)
+  | too_long(Level, json.Sample)
+
+fn damaged_entry(damage: Damage) -> Text {
+  match damage {
+    :entry(any) => any.tree().json()
+    :record(level, :object(_)) => "[\"{level.name}\",\{}]"  // Its members might have been readable.
+    :record(level, any) => "[\"{level.name}\",{any.tree().json()}]"
+    :every_part(level, any) => {
+      part = "[[{any.tree().json()},0,0]]"
+      "[\"{level.name}\",\{\"game\":{part},\"medal\":{part},\"other_hints\":{part}}]"
+    }
+    :name_alone(level) => "[\"{level.name}\"]"
+    :too_long(level, any) => "[\"{level.name}\",\{},{any.tree().json()}]"
+  }
+}
+
+fn save_of(level: Level, entries: [Text]) -> Text {
+  "\{\"level\":\"{level.name}\",\"levels\":[{entries.join(",")}]}"
+}
+
+test "whatever stands among a save's entries, the others are read just as they were" (
+  whole: Progress,
+  damage: Damage,
+  at: u8,
+) {
+  var entries = whole.levels.map((level, record) => json.encode((level, record)))
+  entries.insert(at % (entries.size + 1), damaged_entry(damage))
+  found = read_save(save_of(whole.level, entries)) else panic("the whole save was lost")
+  expect found.level == whole.level
+  for level, record in whole.levels { expect found.record(level) == record }
+}
