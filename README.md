@@ -40,8 +40,12 @@ It's written in Stet, whose pages are experimental. It has only been tried in Ch
 - Every puzzle has exactly one solution, and a hint makes one move toward it.
 - A block earns a gold star if its deal has never had a hint, and otherwise a silver one. Undo, Start
   over and leaving the deal don't forgive a hint, and no later game lowers a star.
-- The browser keeps each level's game and star, even through a crash. If a part of the save can't
-  be read, the other games and stars are kept. Undo goes back 1,000 moves, and isn't saved.
+- The browser keeps each level's game and star, even through a crash. Undo goes back 1,000 moves,
+  and isn't saved.
+- An entry of the save that can't be read costs only itself, and the other games, hints and stars
+  are kept. But if the save can't be read at all, as when it's cut short or isn't JSON, they're all
+  lost. The page then says "Your saved games couldn't be read.", and starts afresh, or from what an
+  earlier version left in its own save.
 - New dice asks first if an unfinished block has a die that's been rolled or set, a guess or a
   cross-out. Start over doesn't ask. It can be undone until the page is reloaded, or the level or
   the deal is left.
@@ -217,8 +221,9 @@ dealer's one answer.
 - That each move is saved, that a save survives JSON and a reload, and that tabs follow each other.
   That the page counts each deal's hints through random visits in two tabs, and saves each move that
   has room while the storage fills and clears at random.
-- That a damaged save is read as far as it can be, and that an earlier version's is carried over.
-  A test checks that the save is in the storage that outlasts a crash. A real one was only tried by
+- That a damaged save is read as far as it can be, whatever JSON stands among its entries. That the
+  page says when it can't be read at all, and that an earlier version's is carried over.
+- A test checks that the save is in the storage that outlasts a crash. A real one was only tried by
   hand.
 - The wording, the rest of the drawing, and the handlers, with a mouse, a finger and the keys.
 
@@ -239,9 +244,10 @@ A saved game has only its deal's number, so a change to the dealer or to a level
 people's saved games, and in the deals that they've shared. The pinned deals in puzzles/dealer.tests
 are there to catch that.
 
-It uses Stet's look, icons, dialogs, tooltips, shortcuts, gestures and undo. It leaves out these:
+It uses Stet's look, icons, dialogs, toasts, tooltips, shortcuts, gestures and undo. It leaves out
+these:
 
 - extra/zoomable pans a flat picture, and this block has to turn in space.
 - extra/sortable moves rows between lists, and a die is dropped on a canvas.
-- A toast goes away by itself, and a warning has to stay for as long as it's true.
+- The advice isn't in toasts, since a warning has to stay for just as long as it's true.
 - extra/data_table would have nothing to sort or filter in the six totals, which are buttons.

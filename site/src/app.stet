@@ -1,5 +1,6 @@
 import icons { Icon }
 import widgets/dialog
+import widgets/toasts
 import widgets/tooltips
 import ./game/game
 import ./game/keys
@@ -76,6 +77,7 @@ view Page() {
     if @is_choosing_level { <LevelPicker on.close={@is_choosing_level = false}/> }
     if @is_choosing_deal { <DealPicker on.close={@is_choosing_deal = false}/> }
     <dialog.ConfirmDialog/>
+    <toasts.ToastList/>
     <tooltips.Tooltips/>
   </div>
 }

@@ -1,4 +1,5 @@
 // The game that's on the page. The views read it here, and change it through these functions.
+import widgets/toasts
 import ../puzzles/deal_numbers { DealNumber }
 import ../puzzles/levels { Level }
 import ../rules/fit
@@ -28,6 +29,12 @@ pub live seams = judge.seams(@board)
 pub live is_solved = judge.is_solved(@board)
 pub live walls = judge.walls(@board)
 pub live hopeless_slots = fit.hopeless_slots(@board)
+
+task tell_of_lost_save {
+  run while @saved.is_unreadable
+
+  toasts.show("Your saved games couldn't be read.", kind: :error, duration: 0s)
+}
 
 pub fn point_at(slot: Int?) { @pointed_slot = slot }
 

@@ -146,5 +146,22 @@ test "whatever stands among a save's entries, the others are read just as they w
   entries.insert(at % (entries.size + 1), damaged_entry(damage))
   found = read_save(save_of(whole.level, entries)) else panic("the whole save was lost")
   expect found.level == whole.level
-  for level, record in whole.levels { expect found.record(level) == record }
+  for level, record in whole.levels {
+    back = found.record(level)
+    deals = record.other_hints.keys() + back.other_hints.keys()
+    expect back.game == record.game and back.medal == record.medal
+    expect deals.all(deal => back.hints_on(deal) == record.hints_on(deal))
+  }
+}
+
+test "an entry costs only itself, however deep or odd its JSON is" {
+  odd = each("[".repeat(5000) + "]".repeat(5000), `{"medal":1,"medal":2}`, `"\ud800"`, "1e999")
+  entry = each(odd, `["step",` + odd + "]", `["corner",{"game":` + odd + "}]")
+  found = read_save(save_of(:slab, [`["corner",{"medal":"gold"}]`, entry])) else Progress {}
+  expect found.level == :slab and found.record(:corner).medal == :gold
+}
+
+test "a save with no games is still read" {
+  expect read_save(each(`{"level":"slab"}`, `{"level":"slab","levels":[]}`))
+    == Progress { level: :slab }
 }

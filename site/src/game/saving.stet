@@ -11,12 +11,13 @@ data Unsaved { progress: Progress, stored: Progress }
 // `on.change` runs after each `keep`, and whenever another tab's save has been taken in.
 pub helper browser_save(on.change) {
   // Earlier versions saved in `:local`. What they left stands in until this one's first save.
-  var earlier = read_save(Storage.get(:local, save_key) else "") else Progress()
+  var earlier_text = Storage.get(:local, save_key)
+  live earlier = read_save(@earlier_text else "")
 
   // `:unsent` is the area that outlasts a crash of the browser.
   live slot = storage.slot(
     save_key,
-    @earlier,
+    @earlier else Progress(),
     from_text: read_save,
     area: :unsent,
     on.outside_change: if not @is_saving { on.change() },
@@ -39,6 +40,9 @@ pub helper browser_save(on.change) {
   )
 
   pub live progress = @unsaved?.progress else @slot.value
+
+  pub live is_unreadable = @slot.is_unreadable
+    or (@slot.found is none and @earlier_text is not none and @earlier is none)
 
   pub fn keep(level: Level, game: SavedGame, medal: Medal) {
     known = copy @progress.record(level).game
@@ -71,6 +75,6 @@ pub helper browser_save(on.change) {
   }
 
   fn stored() -> Progress {
-    read_save(Storage.get(:unsent, save_key) else "") else @earlier
+    read_save(Storage.get(:unsent, save_key) else "") else @earlier else Progress()
   }
 }
