@@ -106,7 +106,7 @@ test "agreeing to give up these dice doesn't give up the next ones, which anothe
   expect tray(other).size == 1
 }
 
-test "whatever another tab does meanwhile, a yes gives up just the deal that was asked about" {
+test "whatever another tab does meanwhile, a yes gives up just the game that was asked about" {
   set_time_limit(2m)
   tab = open_tab("/")
   go_to(tab, :step)
@@ -120,7 +120,7 @@ test "whatever another tab does meanwhile, a yes gives up just the deal that was
 
   tab.click("Deal new dice")
   kept = stored(tab).record(:step).game
-  expect if deal == 1 { kept.deal == 2 } else { kept == saved.record(:step).game }
+  expect if deal == 1 and play.hints_used == 1 { kept.deal == 2 } else { kept == saved.record(:step).game }
 }
 
 test "a deal that's chosen in one tab is followed by the other" {
