@@ -73,8 +73,10 @@ It's written in Stet, whose pages are experimental. It has only been tried in Ch
   stay with its level and number. They add up over all visits, in any tab and through reloads, and
   count against no other deal. An older save keeps the hints of the games that it holds.
 - Go closes the box, and asks first just when New dice would. Both questions name the deal that's
-  being left, and say that its moves will be lost. A yes does nothing if another tab has gone to
-  another deal meanwhile.
+  being left, and say that its moves will be lost.
+- If the level's game is no longer as it was when the question was asked, by another tab's move or
+  its change of deal, a yes only closes the question. The game is its deal, its dice, its guesses and
+  cross-outs, and its count of hints. So a roll that's been undone is no change, but a hint is.
 - A refused number, Cancel or a declined question changes nothing. Going to a deal changes no star,
   and no other level's game.
 - New dice and Again with new dice go on to the next number, and 1 follows 999999.

@@ -120,7 +120,11 @@ test "whatever another tab does meanwhile, a yes gives up just the game that was
 
   tab.click("Deal new dice")
   kept = stored(tab).record(:step).game
-  expect if deal == 1 and play.hints_used == 1 { kept.deal == 2 } else { kept == saved.record(:step).game }
+  expect if deal == 1 and play.hints_used == 1 {
+    kept.deal == 2
+  } else {
+    kept == saved.record(:step).game
+  }
 }
 
 test "a deal that's chosen in one tab is followed by the other" {

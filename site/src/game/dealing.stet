@@ -16,12 +16,12 @@ pub fn go_to(number: DealNumber) {
 action leave_for(number: DealNumber, accept: Text) {
   skip if running
 
-  leaving = copy game.deal_number
+  leaving = copy game.current
   if game.play.has_work_to_lose() {
-    detail = "You'll leave deal {leaving}, and its moves will be lost."
+    detail = "You'll leave deal {leaving.deal}, and its moves will be lost."
     if not await dialog.confirm("Give up these dice?", detail, accept: accept) { return }
   }
 
-  // Another tab may have gone to another deal while the question was open.
-  if game.deal_number == leaving { viewpoint.go_to_deal(number) }
+  // Another tab may have moved, or changed the deal, while the question was open.
+  if game.current == leaving { viewpoint.go_to_deal(number) }
 }

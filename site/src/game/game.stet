@@ -23,6 +23,7 @@ pub var pointed_slot: Int? = none
 pub var wins = 0
 
 pub live progress = @saved.progress
+pub live current = SavedGame.of(@play, @deal_number)
 pub live board = @play.board
 pub live trail = @play.trail
 pub live seams = judge.seams(@board)
@@ -99,11 +100,11 @@ fn resume(game: SavedGame) {
 }
 
 fn save() {
-  @saved.keep(@level, SavedGame.of(@play, @deal_number), medal_for(@play))
+  @saved.keep(@level, @current, medal_for(@play))
 }
 
 // If another tab has played this level, its moves come here, or the next save would erase them.
 fn follow_other_tab() {
   record = @saved.progress.levels.get(@level) else return
-  if record.game != SavedGame.of(@play, @deal_number) { resume(record.game) }
+  if record.game != @current { resume(record.game) }
 }
