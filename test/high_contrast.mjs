@@ -38,6 +38,90 @@ async function checkMonolith(tab, expect) {
   expect(counts.length > 0 && counts.every(it => spread(it) >= 4.5), "a count of ways can't be read");
 }
 
+// Runs in the page. Gives each word and icon of the controls that are in sight, or a control's whole
+// box if it has neither.
+function marksOfControls() {
+  const marks = [];
+  for (const control of document.querySelectorAll("button, input")) {
+    const boxes = [...control.querySelectorAll("svg")].map(it => it.getBoundingClientRect());
+    const texts = document.createTreeWalker(control, NodeFilter.SHOW_TEXT);
+    while (texts.nextNode()) {
+      if (!texts.currentNode.parentElement.checkVisibility({ opacityProperty: true })) continue;
+      const range = new Range();
+      range.selectNode(texts.currentNode);
+      boxes.push(range.getBoundingClientRect());
+    }
+
+    const drawn = boxes.filter(box => box.width > 1);
+    const { left, top, width, height } = control.getBoundingClientRect();
+    for (const box of drawn.length > 0 ? drawn : [new DOMRect(left - 1, top - 1, width + 2, height + 2)]) {
+      const isInSight = [box.left + 2, box.right - 2].every(x =>
+        control.contains(document.elementFromPoint(x, box.y + box.height / 2)));
+      const name = control.ariaLabel ?? control.textContent;
+      if (isInSight) marks.push({ name, least: control.disabled ? 1.5 : 3, box: box.toJSON() });
+    }
+  }
+  return marks;
+}
+
+async function expectControlsSeen(tab, expect) {
+  const marks = await tab.run(marksOfControls);
+  expect(marks.length > 0, "no control is in sight");
+  (await tab.luminances(marks.map(it => it.box))).forEach((pixels, at) =>
+    expect(spread(pixels) >= marks[at].least, `some of "${marks[at].name}" can't be seen`));
+}
+
+// Leaves the Monolith with slots of every kind, and a guess.
+async function muddle(tab) {
+  const has = selector => tab.run(it => !!document.querySelector(it), selector);
+  while (!await has(".plan .hopeless") || !await has(".plan .disagreeing")) {
+    await tab.click(".plan .vacant", ".tray button");
+  }
+  await tab.press("g", "Escape");
+}
+
+async function checkMap(tab, expect) {
+  const [plain, chosen] = [{}, {}];
+  for (const kind of ["vacant", "given", "filled", "hopeless", "disagreeing"]) {
+    const slot = `#${await tab.run(it => document.querySelector(`.plan .${it}`).id, kind)}`;
+    plain[kind] = await pixelsOf(tab, `.plan .${kind}`);
+    const [before] = await pixelsOf(tab, slot, 3);
+    await tab.click(slot);
+    expect(differ(before, (await pixelsOf(tab, slot, 3))[0]), `a chosen ${kind} slot isn't marked`);
+    chosen[kind] = await pixelsOf(tab, slot);
+    await expectControlsSeen(tab, expect);
+    await tab.click(slot);
+  }
+  expectDistinct(plain, "slots", expect);
+  expectDistinct(chosen, "slots that are chosen", expect);
+}
+
+async function checkOtherScreens(tab, expect) {
+  const firstDie = ".tray li:first-child button";
+  const [before] = await pixelsOf(tab, firstDie);
+  await tab.click(firstDie);
+  expect(differ(before, (await pixelsOf(tab, firstDie))[0]), "the die in the hand isn't marked");
+  await expectControlsSeen(tab, expect);
+  await tab.click(firstDie);
+
+  for (const opener of ["button.level", "button.deal", "[aria-label=Help]", "[aria-label='New dice']"]) {
+    await tab.click(opener);
+    await expectControlsSeen(tab, expect);
+    await tab.press("Escape");
+  }
+}
+
+async function checkStars(tab, expect) {
+  const byHand = ["Die 2", "Layer 2, B2", "Roll up", "Roll left"].map(it => `[aria-label='${it}']`);
+  await tab.click("button.level", "[aria-label=Corner]", ...byHand);
+  await expectControlsSeen(tab, expect);
+  await tab.click("button.level", "[aria-label=Step]");
+  await tab.press("h", "h");
+  await tab.click("button.level", "[aria-label=Slab]", "button.level");
+  const stars = { gold: await pixelsOf(tab, ".gold svg"), silver: await pixelsOf(tab, ".silver svg") };
+  expectDistinct(stars, "stars", expect);
+}
+
 // `kinds` has some pictures of each kind of thing.
 function expectDistinct(kinds, things, expect) {
   for (const [one, ones] of Object.entries(kinds)) {
@@ -54,6 +138,13 @@ for (const scheme of ["light", "dark"]) {
   const expect = (holds, fault) => holds || faults.add(`In ${scheme}, ${fault}.`);
   await withTab(media, async tab => {
     await checkMonolith(tab, expect);
+    await muddle(tab);
+    for (const [width, height] of [[360, 640], [1280, 800]]) {
+      await tab.resize(width, height);
+      await checkMap(tab, expect);
+      await checkOtherScreens(tab, expect);
+    }
+    await checkStars(tab, expect);
   });
 }
 

@@ -108,7 +108,9 @@ class Tab {
 
   async press(...keys) {
     for (const key of keys) {
-      for (const type of ["keyDown", "keyUp"]) await this.send("Input.dispatchKeyEvent", { type, key });
+      // The browser goes by a key's code when it closes a dialog.
+      const event = { key, windowsVirtualKeyCode: key === "Escape" ? 27 : key.toUpperCase().charCodeAt(0) };
+      for (const type of ["keyDown", "keyUp"]) await this.send("Input.dispatchKeyEvent", { type, ...event });
       await this.settle();
     }
   }
