@@ -8,7 +8,7 @@ corner through stairs and arches to a block of 27, and each can be dealt again w
 It's written in Stet, whose pages are experimental. It has only been tried in Chromium.
 
     stet run --watch    # serves it at http://127.0.0.1:8080, with Node 22.15 or later
-    stet test           # runs the tests, which need Chromium
+    stet test           # runs the tests, which need Chromium. --scripts adds the one in test/
     stet prove          # proves the claims
     stet release        # writes the site to site/dist
 
@@ -25,6 +25,9 @@ It's written in Stet, whose pages are experimental. It has only been tried in Ch
 - The deal's number is beside the level's name, as in **Deal 1**. Press it to type another, to try
   a friend's puzzle or go back to one that you've left.
 - Click a wall's total to look at that wall. **Help** has the other keys.
+- In a high-contrast theme, the map goes by shape. An empty slot is hollow, a given die is striped,
+  and yours is solid. A hopeless slot has a double edge and a !, a die that disagrees is round with a
+  ≠, and the chosen slot has a ring. A gold star is solid, and a silver one is hollow.
 
 ## The rules that it keeps
 
@@ -227,6 +230,9 @@ dealer's one answer.
   page says when it can't be read at all, and that an earlier version's is carried over.
 - A test checks that the save is in the storage that outlasts a crash. A real one was only tried by
   hand.
+- That with the colors forced, in light and dark, the controls can be seen, and the map's five kinds
+  of slot and the chosen one can be told apart. test/high_contrast.mjs looks at the built page's
+  pixels for that, in Chromium's emulation of such a theme.
 - The wording, the rest of the drawing, and the handlers, with a mouse, a finger and the keys.
 
 Nothing tests how the sounds sound, or how the confetti and the threads between dice look.

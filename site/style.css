@@ -61,7 +61,16 @@ h1 { margin: 0 10px 0 0; color: var(--gold); font-size: 22px; white-space: nowra
 .tools { display: flex; gap: 2px; margin-left: auto }
 
 .tool { padding-inline: 10px }
-.tool[aria-pressed="true"]:not(:hover) { background: none; box-shadow: none }
+
+/* Where colors are forced, the look gives a pressed button text that needs its own background. */
+@media (forced-colors: none) {
+  .tool[aria-pressed="true"]:not(:hover) { background: none; box-shadow: none }
+}
+
+/* Unless its own color changes, Chromium leaves a tool's name gray after the tool is enabled. */
+@media (forced-colors: active) {
+  .tool:disabled { color: GrayText }
+}
 
 @media (max-width: 1180px) {
   .tool-name { display: none }

@@ -22,8 +22,12 @@ async function checkMonolith(tab, expect) {
   await tab.click("button.level", "[aria-label=Monolith]");
   await tab.press("h", "h", "Escape");
   for (const state of ["on", "off"]) {
-    const [sound] = await pixelsOf(tab, "[aria-label=Sound]", -4);
-    expect(spread(sound) >= 3, `Sound can't be seen while it's ${state}`);
+    for (const pointed of ["[aria-label=Sound]", "h1"]) {
+      const [{ x, y }] = await boxesOf(tab, pointed, -4);
+      await tab.send("Input.dispatchMouseEvent", { type: "mouseMoved", x, y });
+      const [sound] = await pixelsOf(tab, "[aria-label=Sound]", -4);
+      expect(spread(sound) >= 3, `Sound can't be seen while it's ${state}`);
+    }
     await tab.click("[aria-label=Sound]");
   }
 

@@ -28,3 +28,10 @@ small { color: var(--faint) }
 .medal :global(svg) { width: 1.3em; height: 1.3em; fill: currentColor }
 .gold { color: var(--gold) }
 .silver { color: #c3ced6 }
+
+/* With only one color for both stars, silver is hollow. */
+@media (forced-colors: active) {
+  .levels button[aria-current="true"] { border-color: Highlight; background: Highlight; outline-color: CanvasText }
+  small, .gold, .silver { color: inherit }
+  .silver :global(svg) { fill: none }
+}

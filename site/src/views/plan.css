@@ -53,6 +53,20 @@ button[aria-pressed="true"] { box-shadow: 0 0 0 1px var(--felt), 0 0 0 3px var(-
   pointer-events: none;
 }
 
+/* A theme would take away the fills and shadows, so the slots use its colors, and differ by shape. */
+@media (forced-colors: active) {
+  button { forced-color-adjust: none; border-color: CanvasText; outline-color: CanvasText }
+  .vacant { border-color: CanvasText; background: Canvas }
+  .given { background: repeating-linear-gradient(45deg, CanvasText 0 2px, Canvas 2px 5px) }
+  .filled, .disagreeing { background: CanvasText; color: Canvas }
+  .disagreeing { border-radius: 50% }
+  .hopeless { border: 3px double CanvasText; background: Canvas; color: CanvasText }
+  .pointed { box-shadow: 0 0 0 1.5px CanvasText }
+  button[aria-pressed="true"] { box-shadow: 0 0 0 1px Canvas, 0 0 0 4px Highlight }
+  .ways { color: CanvasText }
+  .guess { background: Canvas; box-shadow: 0 0 0 1px CanvasText; color: CanvasText }
+}
+
 @media (max-width: 820px) {
   .plan { font-size: 9px }
   .layer + .layer { margin-top: 6px }

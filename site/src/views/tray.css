@@ -56,6 +56,12 @@ button :global(canvas) { width: 100%; max-width: var(--tray-die); aspect-ratio: 
 .carried { position: fixed; z-index: 5; translate: -50% -50%; pointer-events: none }
 .carried :global(canvas) { width: 96px; height: 96px }
 
+@media (forced-colors: active) {
+  button[aria-pressed="true"] { border-color: Highlight; background: Highlight }
+  .numbers { forced-color-adjust: auto }
+  .cross { forced-color-adjust: none }
+}
+
 @media (max-width: 820px) {
   .tray { padding-block: 2px }
 }
