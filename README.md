@@ -26,8 +26,8 @@ It's written in Stet, whose pages are experimental. It has only been tried in Ch
   a friend's puzzle or go back to one that you've left.
 - Click a wall's total to look at that wall. **Help** has the other keys.
 - In a high-contrast theme, the map goes by shape. An empty slot is hollow, a given die is striped,
-  and yours is solid. A hopeless slot has a double edge and a !, a die that disagrees is round with a
-  ≠, and the chosen slot has a ring. A gold star is solid, and a silver one is hollow.
+  and yours is solid. A hopeless slot has a double edge and a !, a die that disagrees is round with
+  a ≠, and the chosen slot has a ring. A gold star is solid, and a silver one is hollow.
 
 ## The rules that it keeps
 
@@ -41,8 +41,8 @@ It's written in Stet, whose pages are experimental. It has only been tried in Ch
   may still be a dead end.
 - A die may be set where it doesn't fit. The gray dice are given, and never move.
 - Every puzzle has exactly one solution, and a hint makes one move toward it.
-- A block earns a gold star if its deal has never had a hint, and otherwise a silver one. Undo, Start
-  over and leaving the deal don't forgive a hint, and no later game lowers a star.
+- A block earns a gold star if its deal has never had a hint, and otherwise a silver one. Undo,
+  Start over and leaving the deal don't forgive a hint, and no later game lowers a star.
 - The browser keeps each level's game and star, even through a crash. Undo goes back 1,000 moves,
   and isn't saved.
 - An entry of the save that can't be read costs only itself, and the other games, hints and stars
@@ -55,12 +55,12 @@ It's written in Stet, whose pages are experimental. It has only been tried in Ch
 - Two tabs on one level follow each other's moves. If a tab has missed some, its own next move is
   dropped and it catches up. A dropped move earns no star, even if it would have won. Missing a move
   on another level costs nothing.
-- When there's no room to save, the page says so, and the game goes on. Once there's room, every move
-  and star is saved again, and what other tabs have saved meanwhile is kept.
-- Moves that were made with no room are only in their tab, and are lost with their hints and stars if
-  it's closed or reloaded first. Its next move or change of level that has room saves them all. But
-  if another tab has saved a game on their level meanwhile, even just by choosing it for the first
-  time, that game takes their place. Their hints and star are still kept.
+- When there's no room to save, the page says so, and the game goes on. Once there's room, every
+  move and star is saved again, and what other tabs have saved meanwhile is kept.
+- Moves that were made with no room are only in their tab, and are lost with their hints and stars
+  if it's closed or reloaded first. Its next move or change of level that has room saves them all.
+  But if another tab has saved a game on their level meanwhile, even just by choosing it for the
+  first time, that game takes their place. Their hints and star are still kept.
 - All twelve levels share one save, and a browser has no lock on it. So if two tabs save within a
   few milliseconds, one's move, hint or star can be lost, even on different levels.
 
@@ -78,8 +78,8 @@ It's written in Stet, whose pages are experimental. It has only been tried in Ch
 - Go closes the box, and asks first just when New dice would. Both questions name the deal that's
   being left, and say that its moves will be lost.
 - If the level's game is no longer as it was when the question was asked, by another tab's move or
-  its change of deal, a yes only closes the question. The game is its deal, its dice, its guesses and
-  cross-outs, and its count of hints. So a roll that's been undone is no change, but a hint is.
+  its change of deal, a yes only closes the question. The game is its deal, its dice, its guesses
+  and cross-outs, and its count of hints. So a roll that's been undone is no change, but a hint is.
 - A refused number, Cancel or a declined question changes nothing. Going to a deal changes no star,
   and no other level's game.
 - New dice and Again with new dice go on to the next number, and 1 follows 999999.
@@ -164,8 +164,8 @@ tested.
   hints, up to four billion.
 - Adding a game to the save never lowers a star or any deal's count of hints, and changes no other
   deal's count and no other level's game. Nor does it replace a game that differs from the one that
-  the tab last saw. That goes by the save as it was just read, so it doesn't cover a damaged save, or
-  two tabs that save at the same instant. Either can lose games, hints and stars.
+  the tab last saw. That goes by the save as it was just read, so it doesn't cover a damaged save,
+  or two tabs that save at the same instant. Either can lose games, hints and stars.
 - When what a tab had no room for is added to the save, each level that it played gets the better
   star and both tabs' hints, and has that tab's game unless another has been saved. No other level
   changes. That the page then saves this, and every later move, is only tested.
@@ -196,8 +196,9 @@ that each die has 21 pips, that no two dice are alike, and that the deal has a s
 ### Where the proofs stop
 
 They don't say that the code always finishes, or never panics. They take on trust the few lines that
-say which cells touch and which number a face has, and those are tested. Only the proof about
-asking before a deal is left reaches the page's controls, or its state in site/src/game/game.stet.
+say which cells touch and which number a face has, and those are tested. Only the proof about asking
+before a deal is left reaches the page's controls, or its state in game.stet and saving.stet, which
+are in site/src/game.
 
 ## What's only tested
 
