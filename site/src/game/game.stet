@@ -99,9 +99,7 @@ fn resume(game: SavedGame) {
   @pointed_slot = none
 }
 
-fn save() {
-  @saved.keep(@level, @current, medal_for(@play))
-}
+fn save() { @saved.keep(@level, @current, medal_for(@play)) }
 
 // If another tab has played this level, its moves come here, or the next save would erase them.
 fn follow_other_tab() {

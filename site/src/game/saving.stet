@@ -41,8 +41,8 @@ pub helper browser_save(on.change) {
 
   pub live progress = @unsaved?.progress else @slot.value
 
-  pub live is_unreadable = @slot.is_unreadable
-    or (@slot.found is none and @earlier_text is not none and @earlier is none)
+  pub live is_unreadable =
+    @slot.is_unreadable or (@slot.found is none and @earlier_text is not none and @earlier is none)
 
   pub fn keep(level: Level, game: SavedGame, medal: Medal) {
     known = copy @progress.record(level).game
