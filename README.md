@@ -238,6 +238,15 @@ dealer's one answer.
 
 Nothing tests how the sounds sound, or how the confetti and the threads between dice look.
 
+## Known limits
+
+- A finger's drag that sets off sideways picks up no die.
+- West's tooltip can take a click that's meant for Explode.
+- A drag with the right button rolls the chosen die.
+- On a phone, Close up can hide a label.
+- At 320 pixels, a finished block's buttons can run off the screen.
+- Following another tab's move empties Undo.
+
 ## The code
 
 | In site/src | |
