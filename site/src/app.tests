@@ -2,6 +2,7 @@ import test_tabs { css, open_blank_tab, open_tab }
 import ./driver { block, click_block, face_point, state_of, tray }
 import ./paint/scene { smallest_canvas }
 import ./puzzles/levels { Level }
+import ./saves { open_on, stored_text }
 import ./space/vector { Point }
 
 with test_tabs
@@ -124,14 +125,12 @@ test "nothing that's pressed at random breaks the page" {
 test "a star is saved in the area that outlasts a crash" {
   tab = open_tab("/")
   driver.solve_corner(tab)
-  expect (tab.stored(:unsent, "block-of-dice") else "").contains("gold")
+  expect stored_text(tab).contains("gold")
 }
 
 test "an earlier version's stars and games are carried over, and don't undo later moves" {
-  tab = open_blank_tab()
   levels = `[["slab",{"medal":"gold"}],["step",{"game":{"deal":7,"hints_used":4}}]]`
-  tab.store(:local, "block-of-dice", `{"level":"step","levels":` + levels + "}")
-  tab.visit("/")
+  tab = open_on(`{"level":"step","levels":` + levels + "}", area: :local)
   tab.click("Hint")
   tab.reload()
   tab.click("Hint")

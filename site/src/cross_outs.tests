@@ -1,5 +1,4 @@
 // What the map, the tray and the advice show of cross-outs.
-import json
 import random
 import test_tabs { BrowserTab, css }
 import ./driver {
@@ -8,13 +7,14 @@ import ./driver {
 }
 import ./game/guessing { Memory, Walk }
 import ./game/play { Index, Play }
-import ./game/progress { Progress, SavedGame }
+import ./game/progress { SavedGame }
 import ./game/words
 import ./puzzles/dealer
 import ./puzzles/levels { Level }
 import ./rules/fit
 import ./rules/model { Model }
 import ./rules/side { Side }
+import ./saves { plant_game }
 
 with test_tabs
 
@@ -170,9 +170,7 @@ test "on every level, the counts, the crosses and the advice show what the model
       }
     }
 
-    var saved = Progress()
-    saved.keep(level, SavedGame.of(walk.play, 1), :unearned)
-    tab.store(:unsent, "block-of-dice", json.encode(saved))
+    plant_game(tab, level, SavedGame.of(walk.play, 1))
     tab.press("escape")
     check_page(tab, walk.memory())
   }

@@ -1,6 +1,7 @@
 // What the page makes of a save that it can't read, or can read only in part.
-import test_tabs { BrowserTab, TabStorageArea, css, open_tab }
+import test_tabs { BrowserTab, css, open_tab }
 import ./driver { deal, go_to, star }
+import ./saves { open_on }
 
 with test_tabs
 
@@ -10,13 +11,6 @@ fn save_with(entry: Str) -> Text {
   `{"level":"slab","levels":[["corner",{"medal":"gold"}],`
     + entry
     + `,["slab",{"game":{"deal":7}}]]}`
-}
-
-fn open_on(save: Str, area: TabStorageArea = :unsent) -> BrowserTab {
-  tab = open_tab("/")
-  tab.store(area, "block-of-dice", save, is_heard: false)
-  tab.reload()
-  tab
 }
 
 fn place(tab: BrowserTab) -> Text { "{tab.texts(css("button.level")).join("")}, {deal(tab)}" }

@@ -1,10 +1,9 @@
 // Opens the page on games of every size, and compares what it shows with the model of the rules.
-import json
 import test_tabs { BrowserTab, css, open_tab, wait }
 import ./driver {
   block, click_all, click_block, face_point, is_painted, needs, net, state_of, status, tray,
 }
-import ./game/progress { Progress, SavedGame }
+import ./game/progress { SavedGame }
 import ./paint/scene { exploded }
 import ./puzzles/dealer
 import ./puzzles/levels { Level }
@@ -13,6 +12,7 @@ import ./rules/board { Board }
 import ./rules/model { Model }
 import ./rules/placing { placings_of, set_up }
 import ./rules/side { Side }
+import ./saves { plant_game }
 import ./space/camera { Angle }
 import ./space/layout { Layout }
 import ./space/vector { Point }
@@ -20,16 +20,14 @@ import ./space/vector { Point }
 with test_tabs
 
 // Puts a game of a level's first deal in the browser's storage, from where the page takes it.
-fn store_game(tab: BrowserTab, level: Level, board: Board) {
-  var progress = Progress()
-  progress.keep(level, SavedGame { dice: placings_of(board) }, :unearned)
-  tab.store(:unsent, "block-of-dice", json.encode(progress))
+fn plant_board(tab: BrowserTab, level: Level, board: Board) {
+  plant_game(tab, level, SavedGame { dice: placings_of(board) })
 }
 
 fn open_game(level: Level, board: Board) -> BrowserTab {
   tab = open_tab("/")
   tab.set_reduced_motion(true)
-  store_game(tab, level, board)
+  plant_board(tab, level, board)
   tab.reload()
   wait(100ms)
   tab
@@ -132,7 +130,7 @@ test "the map, the totals, the tray, the advice and the canvas all show what the
   tab = open_game(level, dealt.start)
   check_page(tab, dealt.start)
   for board in telling_muddles(dealt) {
-    store_game(tab, level, board)
+    plant_board(tab, level, board)
     wait(100ms)
     check_page(tab, board)
     check_warning_signs(tab, board)

@@ -1,12 +1,12 @@
 // A deal's hints stay with its level and number, however it's left and reached again.
-import json
 import random
 import test_tabs { open_tab }
 import ./driver {
   click_all, deal, go_to, go_to_deal, open_level, set_die, solve_corner, star, tray, verdict,
 }
-import ./game/progress { Progress, SavedGame }
+import ./game/progress { SavedGame }
 import ./puzzles/levels { Level }
+import ./saves { open_on, plant, stored }
 
 with test_tabs
 
@@ -71,9 +71,7 @@ const older_save = """
   """
 
 test "an older save keeps the hints of the games that it holds" {
-  tab = open_tab("/")
-  tab.store(each(:unsent, :local), "block-of-dice", older_save, is_heard: false)
-  tab.reload()
+  tab = open_on(older_save, area: each(:unsent, :local))
   for typed in ["2", "1"] { go_to_deal(tab, typed) }
   solve_corner(tab)
   expect verdict(tab) == "Corner built With 1 hint." and star(tab, :corner) == "Built with hints"
@@ -113,11 +111,11 @@ test "after any visits in two tabs, each deal has just the hints that were taken
 test "a hint counts in a tab that hasn't heard of it, though the level's game looks the same" {
   tab = open_level(:step)
   go_to(tab, :corner)
-  var saved = json.decode<Progress>(tab.stored(:unsent, "block-of-dice") else "")
+  var saved = stored(tab)
   game = saved.record(:corner).game
   saved.keep(:corner, SavedGame { deal: 2, hints_used: 1 }, :unearned)
   saved.keep(:corner, game, :unearned)
-  tab.store(:unsent, "block-of-dice", json.encode(saved), is_heard: false)
+  plant(tab, saved, is_heard: false)
   go_to_deal(tab, "2")
   driver.finish_by_hand(tab, :corner, number: 2)
   expect verdict(tab) == "Corner built With 1 hint." and star(tab, :corner) == "Built with hints"

@@ -1,10 +1,10 @@
 // What's kept when the browser's storage has been full for a while.
-import json
 import random
-import test_tabs { BrowserTab, open_tab }
+import test_tabs { open_tab }
 import ./driver { go_to, open_level, solve_corner, star, tray, verdict }
-import ./game/progress { Progress, SavedGame }
+import ./game/progress { SavedGame }
 import ./puzzles/levels { Level }
+import ./saves { plant, stored }
 
 with test_tabs
 
@@ -33,10 +33,6 @@ test "once there's room a tab saves again, and keeps what another has saved mean
   expect tray(first).size == 1
   first.click("Hint")
   expect verdict(first) == "Step built With 2 hints."
-}
-
-fn stored(tab: BrowserTab) -> Progress {
-  json.decode<Progress>(tab.stored(:unsent, "block-of-dice") else "")
 }
 
 test "however the storage fills and clears, a move that has room is saved, and no hint is lost" {
@@ -106,7 +102,7 @@ test "after a failed save, a tab that has missed another's doesn't save over it"
   var theirs = stored(tab)
   level: Level = each(:step, :slab)
   theirs.keep(level, SavedGame { deal: 5 }, :gold)
-  tab.store(:unsent, "block-of-dice", json.encode(theirs), is_heard: false)
+  plant(tab, theirs, is_heard: false)
   tab.click("Hint")
   record = stored(tab).record(level)
   expect record.game == SavedGame { deal: 5 } and record.medal == :gold

@@ -1,9 +1,9 @@
 // A yes to New dice or Go gives up only the game that was asked about.
-import json
-import test_tabs { BrowserTab, css, open_tab }
+import test_tabs { css, open_tab }
 import ./driver { click_all, deal, go_to_deal, open_level, tray }
 import ./game/play { Step, take_step }
-import ./game/progress { Progress, SavedGame }
+import ./game/progress { SavedGame }
+import ./saves { plant, stored }
 
 with test_tabs
 
@@ -31,10 +31,6 @@ test "a yes only closes the question if another tab has played on, even on the s
   }
 }
 
-fn stored(tab: BrowserTab) -> Progress {
-  json.decode<Progress>(tab.stored(:unsent, "block-of-dice") else "")
-}
-
 test "after any kind of move elsewhere, a yes acts exactly if the game is as it was" {
   set_time_limit(5m)
   (asks_to_go, is_heard) = each((true, true), (false, true), (false, false))
@@ -56,7 +52,7 @@ test "after any kind of move elsewhere, a yes acts exactly if the game is as it 
   for step in steps { take_step(edit play, step) }
   theirs.keep(:corner, SavedGame.of(play, 1), :unearned)
   theirs.keep(:slab, SavedGame { deal: 5 }, :gold)
-  tab.store(:unsent, "block-of-dice", json.encode(theirs), is_heard: is_heard)
+  plant(tab, theirs, is_heard: is_heard)
 
   tab.click(if asks_to_go { "Go to deal 2" } else { "Deal new dice" })
   expect deal(tab) == if is_as_it_was { "Deal 2" } else { "Deal 1" }

@@ -1,24 +1,20 @@
 // Tabs share one save, so these check that none of them loses another's moves, hints or stars.
-import json
 import test_tabs { BrowserTab, css, open_tab }
 import ./driver { click_all, go_to, go_to_deal, state_of, tray }
-import ./game/progress { Progress, SavedGame }
+import ./game/progress { SavedGame }
 import ./puzzles/levels { Level }
+import ./saves { plant, plant_game, plant_text, stored }
 
 with test_tabs
 
 // Another tab takes a hint on the slab's second deal, and this one doesn't hear of it, as when it's
 // frozen or the news is still on its way.
 fn miss_a_hint(tab: BrowserTab) -> SavedGame {
-  var play = SavedGame { deal: 2 }.resume(:slab), saved = Progress()
+  var play = SavedGame { deal: 2 }.resume(:slab)
   play.take_hint()
-  saved.keep(:slab, SavedGame.of(play, 2), :unearned)
-  tab.store(:unsent, "block-of-dice", json.encode(saved), is_heard: false)
-  saved.record(:slab).game
-}
-
-fn stored(tab: BrowserTab) -> Progress {
-  json.decode<Progress>(tab.stored(:unsent, "block-of-dice") else "")
+  game = SavedGame.of(play, 2)
+  plant_game(tab, :slab, game, is_heard: false)
+  game
 }
 
 test "a tab that has missed another's moves takes them up, and doesn't save over them" {
@@ -42,7 +38,7 @@ test "a tab that has missed another's guess takes it up, and its dropped move ea
   play.choose_slot(7)
   play.guess()
   saved.keep(:corner, SavedGame.of(play, 1), :unearned)
-  tab.store(:unsent, "block-of-dice", json.encode(saved), is_heard: false)
+  plant(tab, saved, is_heard: false)
 
   tab.click("Roll left")
   expect stored(tab) == saved and tab.count(css(".victory")) == 0
@@ -52,7 +48,7 @@ test "a tab that has missed another's guess takes it up, and its dropped move ea
 test "a move is still saved if the save was cleared without the tab's hearing of it" {
   tab = open_tab("/")
   click_all(tab, ["Die 2", "Layer 2, B2", "Roll up"])
-  tab.store(:unsent, "block-of-dice", none, is_heard: false)
+  plant_text(tab, none, is_heard: false)
   tab.click("Roll left")
   expect stored(tab).record(:corner).medal == :gold
 }
@@ -113,18 +109,14 @@ test "whatever another tab does meanwhile, a yes gives up just the game that was
   click_all(tab, ["Hint", "New dice"])
 
   deal: u32 = each(1, 2, 3)
-  var play = SavedGame { deal }.resume(:step), saved = Progress()
+  var play = SavedGame { deal }.resume(:step)
   for _ in 0..each(0..=2) { play.take_hint() }
-  saved.keep(:step, SavedGame.of(play, deal), :unearned)
-  tab.store(:unsent, "block-of-dice", json.encode(saved))
+  theirs = SavedGame.of(play, deal)
+  plant_game(tab, :step, theirs)
 
   tab.click("Deal new dice")
   kept = stored(tab).record(:step).game
-  expect if deal == 1 and play.hints_used == 1 {
-    kept.deal == 2
-  } else {
-    kept == saved.record(:step).game
-  }
+  expect if deal == 1 and play.hints_used == 1 { kept.deal == 2 } else { kept == theirs }
 }
 
 test "a deal that's chosen in one tab is followed by the other" {
@@ -175,7 +167,7 @@ test "a tab that has missed another level's star still shows its own next move" 
   tab = driver.open_level(:step)
   var saved = stored(tab)
   saved.keep(:slab, SavedGame {}, :gold)
-  tab.store(:unsent, "block-of-dice", json.encode(saved), is_heard: false)
+  plant(tab, saved, is_heard: false)
   tab.click("Hint")
   expect tray(tab).size == 1 and tab.is_enabled("Undo")
 }
@@ -187,7 +179,7 @@ test "a missed save that leaves a tab's game alone makes no difference to what i
   for tab in tabs { click_all(tab, ["Die 2", "Layer 2, B2"]) }
   var saved = stored(tabs[0])
   saved.keep(:slab, SavedGame { deal: 5 }, :gold)
-  tabs[0].store(:unsent, "block-of-dice", json.encode(saved), is_heard: false)
+  plant(tabs[0], saved, is_heard: false)
 
   for tab in tabs { tab.click(step) }
   if step == "New dice" {

@@ -5,6 +5,7 @@ import ../driver {
 }
 import ../puzzles/dealer
 import ../rules/side { Side }
+import ../saves { plant_text, stored_text }
 
 with test_tabs
 
@@ -20,10 +21,6 @@ fn stairs_with_a_die_set() -> BrowserTab {
 
 fn has_dialog(tab: BrowserTab) -> Bool { tab.count(css("dialog[open]")) > 0 }
 
-fn stored(tab: BrowserTab) -> Text {
-  tab.stored(:unsent, "block-of-dice") else panic("opening a level saves it")
-}
-
 test "a number gives the same puzzle as New dice does on reaching it" {
   tab = open_level(:stairs)
   expect deal(tab) == "Deal 1" and targets(tab) == [8, 20, 15, 26, 10, 7]
@@ -34,7 +31,8 @@ test "a number gives the same puzzle as New dice does on reaching it" {
   other = open_tab("/", browser: "other")
   driver.go_to(other, :stairs)
   for _ in 0..6 { other.click("New dice") }
-  expect other.texts(css("main")) == tab.texts(css("main")) and stored(other) == stored(tab)
+  expect other.texts(css("main")) == tab.texts(css("main"))
+    and stored_text(other) == stored_text(tab)
 
   tab.click("New dice")
   expect deal(tab) == "Deal 8" and targets(tab) == [18, 10, 10, 24, 14, 2]
@@ -43,13 +41,13 @@ test "a number gives the same puzzle as New dice does on reaching it" {
 test "Go asks before it gives up a game, and a deal that has been played starts afresh" {
   tab = stairs_with_a_die_set()
   tab.click("Guess")
-  before = stored(tab)
+  before = stored_text(tab)
   go_to_deal(tab, "7")
   expect has_dialog(tab) and tab.is_visible("You'll leave deal 1, and its moves will be lost.")
   tab.click("Cancel")
   for is_open_deal_typed in [false, true] {
     if is_open_deal_typed { go_to_deal(tab, "1") }
-    expect not has_dialog(tab) and deal(tab) == "Deal 1" and stored(tab) == before
+    expect not has_dialog(tab) and deal(tab) == "Deal 1" and stored_text(tab) == before
     expect net(tab) == right_way and marks_on(tab, foot) == ("", "1") and tab.is_enabled("Undo")
   }
 
@@ -63,7 +61,7 @@ test "Go asks before it gives up a game, and a deal that has been played starts 
 
 test "anything but a deal's number is refused, and no key in the box plays the game" {
   tab = stairs_with_a_die_set()
-  before = stored(tab)
+  before = stored_text(tab)
   tab.click("Deal 1")
   expect tab.is_focused("Deal number") and not tab.is_visible(refusal)
   for typed in ["", "0", "1000000", "-3", "2.5", "1e3", "1 2", "4294967297", "gx"] {
@@ -80,7 +78,7 @@ test "anything but a deal's number is refused, and no key in the box plays the g
   }
 
   tab.press_in("Deal number", "escape")
-  expect not has_dialog(tab) and deal(tab) == "Deal 1" and stored(tab) == before
+  expect not has_dialog(tab) and deal(tab) == "Deal 1" and stored_text(tab) == before
   expect net(tab) == right_way and tab.attribute(foot, "aria-pressed") == "true"
   expect tab.is_disabled("Back out") and tab.is_visible("Explode")
 }
@@ -187,7 +185,7 @@ test "a deal that's played again has none of its cross-outs, and its hints and t
   go_to_deal(tab, "001")
   expect tab.texts(css(".victory hgroup")) == ["Corner built With 1 hint."]
   for typed in ["2", "1"] { go_to_deal(tab, typed) }
-  expect stored(tab).contains("silver")
+  expect stored_text(tab).contains("silver")
   driver.solve_corner(tab)
   expect tab.texts(css(".victory hgroup")) == ["Corner built With 1 hint."]
 }
@@ -196,7 +194,7 @@ test "an old save opens at the deal that it had, even one that can't be typed" {
   (number, next) = each((7, 8), (0, 1), (1_000_000, 1), (4_294_967_295, 1))
   tab = open_tab("/")
   levels = `[["step",{"game":{"deal":` + "{number}" + "}}]]"
-  tab.store(:unsent, "block-of-dice", `{"level":"step","levels":` + levels + "}")
+  plant_text(tab, `{"level":"step","levels":` + levels + "}")
   tab.reload()
   puzzle = dealer.deal(:step, number).start.puzzle
   expect deal(tab) == "Deal {number}"

@@ -1,5 +1,6 @@
 import test_tabs { css, open_tab, wait }
 import ../driver { click_all, go_to, net, solve_corner, state_of, status, tray }
+import ../saves { plant_text, replaced_text }
 
 with test_tabs
 
@@ -67,7 +68,7 @@ test "two tabs on one level see each other's moves, and tabs on two levels both 
 
 test "a save that can't be read gives a fresh start" {
   tab = open_tab("/")
-  tab.store(:unsent, "block-of-dice", `{"level":"castle"}`)
+  plant_text(tab, `{"level":"castle"}`)
   tab.reload()
   expect tray(tab) == ["141807"]
 }
@@ -85,13 +86,13 @@ test "the pointer may rest on a slot that the next level doesn't have" {
 test "a level that this version doesn't know costs no other level its star" {
   tab = open_tab("/")
   levels = `[["step",{"medal":"gold"}],["castle",{"medal":"silver"}]]`
-  tab.store(:unsent, "block-of-dice", `{"level":"castle","levels":` + levels + "}")
+  plant_text(tab, `{"level":"castle","levels":` + levels + "}")
   tab.reload()
   solve_corner(tab)
   tab.reload()
   tab.click("1. Corner")
   expect tab.is_visible("2 of 12 built") and state_of(tab, "Step") == "Built without a hint"
-  expect (tab.stored(:unsent, "block-of-dice.replaced") else "").contains(levels)
+  expect replaced_text(tab).contains(levels)
 }
 
 test "the list of levels gives each block's size" {
