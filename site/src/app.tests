@@ -1,5 +1,5 @@
 import test_tabs { css, open_blank_tab, open_tab }
-import ./driver { block, click_block, face_point, state_of, tray }
+import ./driver { block, click_block, face_point, state_of, tray, verdict }
 import ./paint/scene { smallest_canvas }
 import ./puzzles/levels { Level }
 import ./saves { open_on, stored_text }
@@ -134,7 +134,7 @@ test "an earlier version's stars and games are carried over, and don't undo late
   tab.click("Hint")
   tab.reload()
   tab.click("Hint")
-  expect tab.texts(css(".victory hgroup")) == ["Step built With 6 hints."]
+  expect verdict(tab) == "Step built With 6 hints."
   tab.click("2. Step")
   expect state_of(tab, "Slab") == "Built without a hint"
 }

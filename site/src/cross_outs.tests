@@ -2,8 +2,8 @@
 import random
 import test_tabs { BrowserTab, css }
 import ./driver {
-  click_all, description_of, faces_in, finish_by_hand, marks_on, net, open_level, set_die, state_of,
-  status,
+  click_all, description_of, faces_in, finish_by_hand, foot, marks_on, net, open_level, right_way,
+  set_die, set_foot_rightly, state_of, status,
 }
 import ./game/guessing { Memory, Walk }
 import ./game/play { Index, Play }
@@ -18,9 +18,7 @@ import ./saves { plant_game }
 
 with test_tabs
 
-// On the first deal of the stairs, dice 4 and 6 each fit the foot in one way. Die 4's is right.
-const foot = "Layer 1, A1"
-const right_way = [2, 7, 0, 2, 6, 4]
+// On the first deal of the Stairs, dice 4 and 6 each fit the foot in one way. This is die 6's.
 const wrong_way = [2, 7, 5, 1, 6, 0]
 
 // The numbers of the dice that have a cross in the tray.
@@ -42,7 +40,7 @@ fn guess_wrongly() -> BrowserTab {
 fn cross_out_both_ways() -> BrowserTab {
   tab = guess_wrongly()
   tab.click("Back out")
-  set_die(tab, 4, foot, right_way)
+  set_foot_rightly(tab)
   click_all(tab, ["Guess", "Back out"])
   tab
 }
@@ -86,7 +84,7 @@ test "Undo brings back what Start over cleared, and a crossed-out way can still 
   expect counts(tab) == ["2", "2", "", ""]
   tab.click("Undo")
   expect marks_on(tab, foot) == ("0", "")
-  set_die(tab, 4, foot, right_way)
+  set_foot_rightly(tab)
   expect status(tab) == ["This way was crossed out."]
   finish_by_hand(tab, :stairs)
   expect tab.count(css(".victory .gold")) == 1
@@ -95,7 +93,7 @@ test "Undo brings back what Start over cleared, and a crossed-out way can still 
 test "an inner guess's cross-out lapses with the outer guess's die, and returns with it" {
   set_time_limit(2m)
   (tab, above) = (open_level(:stairs), "Layer 2, A1")
-  set_die(tab, 4, foot, right_way)
+  set_foot_rightly(tab)
   tab.click("Guess")
   expect marks_on(tab, above) == ("3", "")
   set_die(tab, 2, above, [5, 2, 6, 3, 5, 0])
@@ -107,7 +105,7 @@ test "an inner guess's cross-out lapses with the outer guess's die, and returns 
   click_all(tab, ["Back out", above])
   expect status(tab) == ["4 dice fit here, in 88 ways. Try one, or look for a tighter slot."]
   expect marks_on(tab, foot) == ("1", "")
-  set_die(tab, 4, foot, right_way)
+  set_foot_rightly(tab)
   expect marks_on(tab, above) == ("2", "")
 }
 

@@ -11,11 +11,21 @@ import ./space/vector { Point, toward }
 
 pub fn block() -> Text { role(:img, "The block") }
 
+// Where a block is drawn on the tab's canvas. By default it's closed, and hasn't been turned.
+pub fn layout_of(
+  tab: BrowserTab,
+  level: Level,
+  angle: Angle = Angle {},
+  spacing: F64 = 1.0,
+) -> Layout {
+  box = tab.bounding_box(block())
+  Layout(Shape(level.plan), angle, spacing, Point { x: box.width, y: box.height })
+}
+
 // Where the middle of a slot's face is on the canvas, while the block is closed and hasn't been
 // turned.
 pub fn face_point(tab: BrowserTab, level: Level, slot: Int, side: Side) -> Point {
-  box = tab.bounding_box(block())
-  layout = Layout(Shape(level.plan), Angle {}, 1.0, Point { x: box.width, y: box.height })
+  layout = layout_of(tab, level)
   layout.camera.project(layout.centers[slot] + toward(side) * 0.49)
 }
 
@@ -97,6 +107,12 @@ pub fn targets(tab: BrowserTab) -> List<Int> {
 pub fn solve_corner(tab: BrowserTab) {
   click_all(tab, ["Die 2", "Layer 2, B2", "Roll up", "Roll left"])
 }
+
+// The foot of the Stairs, and how die 4 lies there in the answer to the first deal.
+pub const foot = "Layer 1, A1"
+pub const right_way = [2, 7, 0, 2, 6, 4]
+
+pub fn set_foot_rightly(tab: BrowserTab) { set_die(tab, 4, foot, right_way) }
 
 pub fn open_level(level: Level) -> BrowserTab {
   tab = open_tab("/")

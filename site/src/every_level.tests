@@ -1,7 +1,8 @@
 // Opens the page on games of every size, and compares what it shows with the model of the rules.
 import test_tabs { BrowserTab, css, open_tab, wait }
 import ./driver {
-  block, click_all, click_block, face_point, is_painted, needs, net, state_of, status, tray,
+  block, click_all, click_block, face_point, is_painted, layout_of, needs, net, state_of, status,
+  tray,
 }
 import ./game/progress { SavedGame }
 import ./paint/scene { exploded }
@@ -13,8 +14,7 @@ import ./rules/model { Model }
 import ./rules/placing { placings_of, set_up }
 import ./rules/side { Side }
 import ./saves { plant_game }
-import ./space/camera { Angle }
-import ./space/layout { Layout }
+import ./space/layout { exploded_spacing }
 import ./space/vector { Point }
 
 with test_tabs
@@ -68,11 +68,6 @@ fn check_page(tab: BrowserTab, board: Board) {
     == if pairs == 0 { [] } else { ["{pairs}"] }
 }
 
-fn layout_of(tab: BrowserTab, board: Board, spacing: F64) -> Layout {
-  box = tab.bounding_box(block())
-  Layout(board.puzzle.shape, Angle {}, spacing, Point { x: box.width, y: box.height })
-}
-
 // Looks for a mark of this color and size at each place, and expects one at just those that are
 // `marked`. A place is left out if another mark could be lying over it.
 fn check_marks(
@@ -97,16 +92,16 @@ fn check_marks(
   }
 }
 
-fn check_warning_signs(tab: BrowserTab, board: Board) {
-  layout = layout_of(tab, board, 1.0)
+fn check_warning_signs(tab: BrowserTab, level: Level, board: Board) {
+  layout = layout_of(tab, level)
   places = layout.centers.map(center => layout.camera.project(center))
   half = (layout.camera.scale * 0.17).clamp(8.0, 22.0)
   size = Point { x: 2.0 * half, y: 2.6 * half }
   check_marks(tab, places, Model.of(board).hopeless_slots(), size, (255, 159, 56))
 }
 
-fn check_labels(tab: BrowserTab, board: Board) {
-  (plain, layout) = (Model.of(board), layout_of(tab, board, 1.95))
+fn check_labels(tab: BrowserTab, level: Level, board: Board) {
+  (plain, layout) = (Model.of(board), layout_of(tab, level, spacing: exploded_spacing))
   labels = exploded(board, layout).labels()
   expect labels.all(it => is_painted(tab, it.patch.middle + Point { y: -9.0 }, (200, 30, 50)))
 
@@ -133,10 +128,10 @@ test "the map, the totals, the tray, the advice and the canvas all show what the
     plant_board(tab, level, board)
     wait(100ms)
     check_page(tab, board)
-    check_warning_signs(tab, board)
+    check_warning_signs(tab, level, board)
     tab.click("Explode")
     wait(100ms)
-    check_labels(tab, board)
+    check_labels(tab, level, board)
     tab.click("Close up")
   }
 }
@@ -248,7 +243,8 @@ test "on a phone, the exploded view's labels leave the warning signs uncovered" 
   tab.resize(360, 640)
   tab.click("Explode")
   wait(100ms)
-  (layout, hopeless) = (layout_of(tab, board, 1.95), Model.of(board).hopeless_slots())
+  layout = layout_of(tab, :gatehouse, spacing: exploded_spacing)
+  hopeless = Model.of(board).hopeless_slots()
   corners = [Point { y: -7.0 }, Point { x: -5.0, y: 4.0 }, Point { x: 5.0, y: 4.0 }]
   uncovered = hopeless.filter(slot => {
     middle = layout.camera.project(layout.centers[slot])

@@ -1,6 +1,6 @@
 // Tabs share one save, so these check that none of them loses another's moves, hints or stars.
 import test_tabs { BrowserTab, css, open_tab }
-import ./driver { click_all, go_to, go_to_deal, state_of, tray }
+import ./driver { click_all, go_to, go_to_deal, state_of, tray, verdict }
 import ./game/progress { SavedGame }
 import ./puzzles/levels { Level }
 import ./saves { plant, plant_game, plant_text, stored }
@@ -26,7 +26,7 @@ test "a tab that has missed another's moves takes them up, and doesn't save over
   expect stored(tab).record(:slab).game == newer and stored(tab).level == :slab
 
   click_all(tab, ["Hint", "Hint"])
-  expect tab.texts(css(".victory hgroup")) == ["Slab built With 3 hints."]
+  expect verdict(tab) == "Slab built With 3 hints."
   expect stored(tab).record(:slab).medal == :silver
 }
 
@@ -63,7 +63,7 @@ test "a hint isn't forgiven by undoing it, and then reloading or going on in ano
   tab = if each(true, false) { first } else { second }
   expect tray(tab).size == 2
   click_all(tab, ["Hint", "Hint"])
-  expect tab.texts(css(".victory hgroup")) == ["Step built With 3 hints."]
+  expect verdict(tab) == "Step built With 3 hints."
 }
 
 test "tabs that take turns on two levels keep every hint and both stars" {
@@ -71,7 +71,7 @@ test "tabs that take turns on two levels keep every hint and both stars" {
   tabs = [open_tab("/"), open_tab("/"), open_tab("/")]
   for at, level in [Level.slab, Level.step, Level.slab] { go_to(tabs[at], level) }
   for at in [0, 1, 2, 1, 0] { tabs[at].click("Hint") }
-  expect tabs.flat_map(tab => tab.texts(css(".victory hgroup")))
+  expect tabs.map(tab => verdict(tab))
     == ["Slab built With 3 hints.", "Step built With 2 hints.", "Slab built With 3 hints."]
 
   tabs[2].click("Again with new dice")
@@ -88,7 +88,7 @@ test "with no room to save, a hint is still counted after a visit to another lev
   go_to(tab, :corner)
   go_to(tab, :step)
   tab.click("Hint")
-  expect tab.texts(css(".victory hgroup")) == ["Step built With 2 hints."]
+  expect verdict(tab) == "Step built With 2 hints."
 }
 
 test "agreeing to give up these dice doesn't give up the next ones, which another tab has begun" {

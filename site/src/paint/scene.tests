@@ -5,6 +5,7 @@ import ../rules/model { Model }
 import ../rules/orientation { upright }
 import ../rules/samples { step_with }
 import ../space/camera { Angle }
+import ../space/layout { exploded_spacing }
 import ../space/patch { Patch }
 import ../space/vector { Point, Vector }
 
@@ -91,7 +92,7 @@ pub fn exploded(board: Board, layout: Layout) -> Scene {
 }
 
 fn check_labels(board: Board, angle: Angle, canvas: Point) {
-  (plain, layout) = (Model.of(board), Layout(board.puzzle.shape, angle, 1.95, canvas))
+  (plain, layout) = (Model.of(board), Layout(board.puzzle.shape, angle, exploded_spacing, canvas))
   guessed_slots = board.puzzle.shape.slots().filter(slot => board.can_change(slot)).reversed()
   scene = Scene { ..exploded(board, layout), guessed_slots }
   labels = scene.labels()

@@ -1,7 +1,7 @@
 import ../puzzles/dealer
 import ../puzzles/levels { Level }
 import ../space/camera { Angle }
-import ../space/layout { Layout }
+import ../space/layout { Layout, exploded_spacing }
 
 // Whether one of a cube's faces is painted over a point.
 fn covers(camera: Camera, center: Vector, edge: F64, point: Point) -> Bool {
@@ -25,7 +25,7 @@ test "from any angle, a click on the part of a marker that can be seen chooses i
   board = dealer.deal(level, 1).start
   angle = Angle { yaw: 0.58 + F64(yaw) / 10.0, pitch: 0.5 + F64(pitch) / 180.0 }
   size = Point { x: 600.0, y: 400.0 }
-  layout = Layout(board.puzzle.shape, angle, if is_open { 1.95 } else { 1.0 }, size)
+  layout = Layout(board.puzzle.shape, angle, if is_open { exploded_spacing } else { 1.0 }, size)
   Layout { camera, centers, .. } = layout
   back_to_front = board.puzzle.shape.slots().sorted_by(slot => camera.nearness(centers[slot]))
   for slot in board.empty_slots() {

@@ -3,6 +3,9 @@ import ../rules/samples { step_with }
 
 const canvas = Point { x: 600.0, y: 400.0 }
 
+// From the middle of one die to the middle of the next, once the block is fully exploded.
+pub const exploded_spacing = 1.95
+
 test "from the south-east, the east is to the right and the top is up" {
   layout = Layout(step_with([]).puzzle.shape, Angle {}, 1.0, canvas)
   [ground, east, upper] =

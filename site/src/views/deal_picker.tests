@@ -1,7 +1,7 @@
 import test_tabs { BrowserTab, css, open_tab }
 import ../driver {
-  click_all, deal, faces_in, go_to_deal, marks_on, net, open_level, set_die, state_of, targets,
-  tray,
+  click_all, deal, faces_in, foot, go_to_deal, marks_on, net, open_level, right_way, set_die,
+  set_foot_rightly, state_of, targets, tray, verdict,
 }
 import ../puzzles/dealer
 import ../rules/side { Side }
@@ -10,12 +10,10 @@ import ../saves { plant_text, stored_text }
 with test_tabs
 
 const refusal = "Enter a whole number from 1 to 999999."
-const foot = "Layer 1, A1"
-const right_way = [2, 7, 0, 2, 6, 4]
 
 fn stairs_with_a_die_set() -> BrowserTab {
   tab = open_level(:stairs)
-  set_die(tab, 4, foot, right_way)
+  set_foot_rightly(tab)
   tab
 }
 
@@ -183,11 +181,11 @@ test "a deal that's played again has none of its cross-outs, and its hints and t
 
   tab.click("Hint")
   go_to_deal(tab, "001")
-  expect tab.texts(css(".victory hgroup")) == ["Corner built With 1 hint."]
+  expect verdict(tab) == "Corner built With 1 hint."
   for typed in ["2", "1"] { go_to_deal(tab, typed) }
   expect stored_text(tab).contains("silver")
   driver.solve_corner(tab)
-  expect tab.texts(css(".victory hgroup")) == ["Corner built With 1 hint."]
+  expect verdict(tab) == "Corner built With 1 hint."
 }
 
 test "an old save opens at the deal that it had, even one that can't be typed" {

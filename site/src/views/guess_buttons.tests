@@ -1,5 +1,8 @@
 import test_tabs { BrowserTab, css, open_tab }
-import ../driver { click_all, faces_in, go_to, marks_on, open_level, set_die, state_of, tray }
+import ../driver {
+  click_all, faces_in, go_to, marks_on, open_level, set_die, set_foot_rightly, state_of, tray,
+  verdict,
+}
 
 with test_tabs
 
@@ -87,13 +90,13 @@ test "backing out after a reload rolls a die back in the tray, and Undo brings t
 test "backing out takes back a hint's die, and doesn't forgive the hint" {
   set_time_limit(2m)
   tab = open_level(:stairs)
-  set_die(tab, 4, "Layer 1, A1", [2, 7, 0, 2, 6, 4])
+  set_foot_rightly(tab)
   click_all(tab, ["Guess", "Hint"])
   expect state_of(tab, "Layer 2, B1") == "filled" and not tab.is_visible("Die 5")
   tab.click("Back out")
   expect tab.is_visible("Die 4") and tab.is_visible("Die 5")
   driver.finish_by_hand(tab, :stairs)
-  expect tab.texts(css(".victory hgroup")) == ["Stairs built With 1 hint."]
+  expect verdict(tab) == "Stairs built With 1 hint."
   expect tab.count(css(".victory .silver")) == 1 and enabled(tab) == []
 }
 

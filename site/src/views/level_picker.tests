@@ -1,5 +1,5 @@
 import test_tabs { css, open_tab, wait }
-import ../driver { click_all, go_to, net, solve_corner, state_of, status, tray }
+import ../driver { click_all, go_to, net, solve_corner, state_of, status, tray, verdict }
 import ../saves { plant_text, replaced_text }
 
 with test_tabs
@@ -7,9 +7,9 @@ with test_tabs
 test "a block that's built earns a medal, which hints make silver and nothing takes away" {
   tab = open_tab("/")
   solve_corner(tab)
-  expect tab.texts(css(".victory hgroup")) == ["Corner built Without a hint."]
+  expect verdict(tab) == "Corner built Without a hint."
   click_all(tab, ["Again with new dice", "Hint", "Next: Step", "Hint", "Hint"])
-  expect tab.texts(css(".victory hgroup")) == ["Step built With 2 hints."]
+  expect verdict(tab) == "Step built With 2 hints."
 
   tab.reload()
   tab.click("2. Step")

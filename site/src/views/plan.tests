@@ -1,5 +1,7 @@
 import test_tabs { BoundingBox, css }
-import ../driver { click_all, description_of, go_to, marks_on, open_level, set_die }
+import ../driver {
+  click_all, description_of, go_to, marks_on, open_level, set_die, set_foot_rightly,
+}
 import ../puzzles/levels { Level }
 
 with test_tabs
@@ -45,11 +47,11 @@ test "a guess keeps its number beside whatever else its slot comes to show" {
 
 test "crossing out a way that doesn't fit takes nothing from the count" {
   tab = open_level(:stairs)
-  set_die(tab, 4, "Layer 1, A1", [2, 7, 0, 2, 6, 4])
+  set_foot_rightly(tab)
   set_die(tab, 5, "Layer 2, B1", [0, 1, 6, 1, 5, 8])
   click_all(tab, ["Guess", "Layer 1, A1", "Take out", "Roll up", "Back out"])
   expect marks_on(tab, "Layer 2, B1") == ("1", "")
   expect tab.is_visible("Die 5") and not tab.is_visible("Die 4")
   tab.click("Layer 1, A1")
-  expect driver.net(tab) == [2, 7, 0, 2, 6, 4]
+  expect driver.net(tab) == driver.right_way
 }

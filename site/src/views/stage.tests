@@ -1,9 +1,8 @@
 import test_tabs { BrowserTab, css, open_tab, wait }
-import ../driver { block, click_block, face_point, is_painted, state_of }
-import ../puzzles/levels { Level }
-import ../rules/shape { Shape }
+import ../driver { block, click_block, face_point, is_painted, layout_of, state_of }
 import ../rules/side { Side }
 import ../space/camera { Angle }
+import ../space/layout { exploded_spacing }
 import ../space/roll { angle_facing }
 import ../space/vector { Vector }
 
@@ -26,9 +25,7 @@ test "the canvas shows the given dice's faces" {
 
 // Whether there's a label between two slots of the first level's exploded view.
 fn has_label(tab: BrowserTab, slot: Int, other: Int) -> Bool {
-  box = tab.bounding_box(block())
-  room = Point { x: box.width, y: box.height }
-  open = Layout(Shape(Level.corner.plan), Angle {}, 1.95, room)
+  open = layout_of(tab, :corner, spacing: exploded_spacing)
   middle = open.camera.project((open.centers[slot] + open.centers[other]) / 2.0)
   is_painted(tab, middle + Point { x: 0.0, y: -9.0 }, label)
 }
@@ -143,9 +140,7 @@ test "a guess has a badge on the block until it ends, even if it's buried or its
 // How many of the eight corners of the largest block's middle slot are traced in gold.
 fn gold_corners(tab: BrowserTab, angle: Angle) -> Int {
   wait(100ms)
-  box = tab.bounding_box(block())
-  room = Point { x: box.width, y: box.height }
-  camera = Layout(Shape(Level.monolith.plan), angle, 1.0, room).camera
+  camera = layout_of(tab, :monolith, angle: angle).camera
   corners = List.filled_by(8, at => Vector {
     x: F64(at % 2) - 0.5,
     y: F64(at / 2 % 2) - 0.5,
@@ -174,7 +169,7 @@ test "a buried slot that's chosen is outlined from every side, with or without i
 
 test "a guess's badge hides none of its die's pips" {
   tab = driver.open_level(:stairs)
-  driver.set_die(tab, 4, "Layer 1, A1", [2, 7, 0, 2, 6, 4])
+  driver.set_foot_rightly(tab)
   tab.press("escape")
   wait(100ms)
 
@@ -184,7 +179,7 @@ test "a guess's badge hides none of its die's pips" {
     + (face_point(tab, :stairs, 0, :east) - face_point(tab, :stairs, 0, :west)) * 0.24
     + (face_point(tab, :stairs, 0, :top) - face_point(tab, :stairs, 0, :bottom)) * 0.24
   before = tab.color_at(block(), pip.x, pip.y)
-  driver.click_all(tab, ["Layer 1, A1", "Guess"])
+  driver.click_all(tab, [driver.foot, "Guess"])
   wait(100ms)
   expect before.r < 100 and tab.color_at(block(), pip.x, pip.y) == before
 }
