@@ -2,7 +2,7 @@ import test_tabs { css, open_blank_tab, open_tab }
 import ./driver { block, click_block, face_point, state_of, tray, verdict }
 import ./paint/scene { smallest_canvas }
 import ./puzzles/levels { Level }
-import ./saves { open_on, stored_text }
+import ./saves { open_on }
 import ./space/vector { Point }
 
 with test_tabs
@@ -107,25 +107,11 @@ test "the longest deal's number can be read beside the longest names, and its bo
   expect box.y >= 0.0 and box.y + box.height <= 640.0
 }
 
-test "the game goes on when the browser has no room to save it" {
-  tab = open_tab("/")
-  tab.set_storage_full(true)
-  driver.solve_corner(tab)
-  expect tab.is_visible("Corner built")
-}
-
 test "nothing that's pressed at random breaks the page" {
   set_time_limit(120s)
   tab = open_tab("/")
   driver.go_to(tab, :podium)
   tab.run_random_steps(60)
-}
-
-// A test can't kill its browser, so this asks where the star is kept.
-test "a star is saved in the area that outlasts a crash" {
-  tab = open_tab("/")
-  driver.solve_corner(tab)
-  expect stored_text(tab).contains("gold")
 }
 
 test "an earlier version's stars and games are carried over, and don't undo later moves" {

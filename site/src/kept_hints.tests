@@ -10,6 +10,19 @@ import ./saves { open_on, plant, stored }
 
 with test_tabs
 
+test "a hint isn't forgiven by undoing it, and then reloading or going on in another tab" {
+  set_time_limit(2m)
+  first = open_tab("/")
+  go_to(first, :step)
+  second = open_tab("/")
+  click_all(first, ["Hint", each("Undo", "Start over")])
+  first.reload()
+  tab = if each(true, false) { first } else { second }
+  expect tray(tab).size == 2
+  click_all(tab, ["Hint", "Hint"])
+  expect verdict(tab) == "Step built With 3 hints."
+}
+
 type Route = straight | after_a_reload | in_a_second_tab | by_new_dice
 
 test "a hint isn't forgiven by leaving its deal and coming back" {

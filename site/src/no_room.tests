@@ -10,6 +10,24 @@ with test_tabs
 
 const notice = "Your changes couldn't be saved on this device."
 
+test "the game goes on when the browser has no room to save it" {
+  tab = open_tab("/")
+  tab.set_storage_full(true)
+  solve_corner(tab)
+  expect tab.is_visible("Corner built")
+}
+
+test "with no room to save, a hint is still counted after a visit to another level" {
+  tab = open_tab("/")
+  go_to(tab, :step)
+  tab.set_storage_full(true)
+  tab.click("Hint")
+  go_to(tab, :corner)
+  go_to(tab, :step)
+  tab.click("Hint")
+  expect verdict(tab) == "Step built With 2 hints."
+}
+
 test "once there's room a tab saves again, and keeps what another has saved meanwhile" {
   set_time_limit(2m)
   first = open_tab("/")

@@ -1,6 +1,6 @@
 // Tabs share one save, so these check that none of them loses another's moves, hints or stars.
 import test_tabs { BrowserTab, css, open_tab }
-import ./driver { click_all, go_to, go_to_deal, state_of, tray, verdict }
+import ./driver { click_all, go_to, go_to_deal, open_level, state_of, tray, verdict }
 import ./game/progress { SavedGame }
 import ./puzzles/levels { Level }
 import ./saves { plant, plant_game, plant_text, stored }
@@ -15,6 +15,18 @@ fn miss_a_hint(tab: BrowserTab) -> SavedGame {
   game = SavedGame.of(play, 2)
   plant_game(tab, :slab, game, is_heard: false)
   game
+}
+
+test "two tabs on one level see each other's moves, and tabs on two levels both keep theirs" {
+  (one, other) = (open_tab("/"), open_tab("/"))
+  click_all(one, ["Die 2", "Layer 2, B2"])
+  expect state_of(other, "Layer 2, B2") == "disagreeing"
+  go_to(other, :step)
+  other.click("Hint")
+  one.click("Roll up")
+  expect tray(other).size == 1
+  go_to(one, :step)
+  expect tray(one) == tray(other)
 }
 
 test "a tab that has missed another's moves takes them up, and doesn't save over them" {
@@ -53,19 +65,6 @@ test "a move is still saved if the save was cleared without the tab's hearing of
   expect stored(tab).record(:corner).medal == :gold
 }
 
-test "a hint isn't forgiven by undoing it, and then reloading or going on in another tab" {
-  set_time_limit(2m)
-  first = open_tab("/")
-  go_to(first, :step)
-  second = open_tab("/")
-  click_all(first, ["Hint", each("Undo", "Start over")])
-  first.reload()
-  tab = if each(true, false) { first } else { second }
-  expect tray(tab).size == 2
-  click_all(tab, ["Hint", "Hint"])
-  expect verdict(tab) == "Step built With 3 hints."
-}
-
 test "tabs that take turns on two levels keep every hint and both stars" {
   set_time_limit(2m)
   tabs = [open_tab("/"), open_tab("/"), open_tab("/")]
@@ -78,17 +77,6 @@ test "tabs that take turns on two levels keep every hint and both stars" {
   expect tray(tabs[0]).size == 3 and tray(tabs[0]) == tray(tabs[2])
   tabs[1].click(css("button.level"))
   expect ["Step", "Slab"].all(level => state_of(tabs[1], level) == "Built with hints")
-}
-
-test "with no room to save, a hint is still counted after a visit to another level" {
-  tab = open_tab("/")
-  go_to(tab, :step)
-  tab.set_storage_full(true)
-  tab.click("Hint")
-  go_to(tab, :corner)
-  go_to(tab, :step)
-  tab.click("Hint")
-  expect verdict(tab) == "Step built With 2 hints."
 }
 
 test "agreeing to give up these dice doesn't give up the next ones, which another tab has begun" {
@@ -121,7 +109,7 @@ test "whatever another tab does meanwhile, a yes gives up just the game that was
 
 test "a deal that's chosen in one tab is followed by the other" {
   set_time_limit(2m)
-  tabs = [driver.open_level(:arch), open_tab("/")]
+  tabs = [open_level(:arch), open_tab("/")]
   go_to_deal(tabs[0], "12")
   for tab in tabs {
     expect driver.deal(tab) == "Deal 12" and driver.targets(tab) == [4, 9, 16, 18, 25, 21]
@@ -130,7 +118,7 @@ test "a deal that's chosen in one tab is followed by the other" {
 
 test "Go acts on the deal that's open when it's pressed, though another tab has changed that" {
   set_time_limit(2m)
-  (typing, other) = (driver.open_level(:slab), open_tab("/"))
+  (typing, other) = (open_level(:slab), open_tab("/"))
   typing.click("Deal 1")
   go_to_deal(other, "7")
   other.click("Hint")
@@ -145,7 +133,7 @@ test "Go acts on the deal that's open when it's pressed, though another tab has 
 
 test "a yes to Go doesn't give up another deal, which another tab has begun meanwhile" {
   set_time_limit(2m)
-  (asked, other) = (driver.open_level(:slab), open_tab("/"))
+  (asked, other) = (open_level(:slab), open_tab("/"))
   asked.click("Hint")
   go_to_deal(asked, "7")
   number = each(7, 9)
@@ -157,14 +145,14 @@ test "a yes to Go doesn't give up another deal, which another tab has begun mean
 }
 
 test "a tab that has missed another's moves doesn't go to a deal over them" {
-  tab = driver.open_level(:slab)
+  tab = open_level(:slab)
   newer = miss_a_hint(tab)
   go_to_deal(tab, "7")
   expect stored(tab).record(:slab).game == newer and driver.deal(tab) == "Deal 2"
 }
 
 test "a tab that has missed another level's star still shows its own next move" {
-  tab = driver.open_level(:step)
+  tab = open_level(:step)
   var saved = stored(tab)
   saved.keep(:slab, SavedGame {}, :gold)
   plant(tab, saved, is_heard: false)

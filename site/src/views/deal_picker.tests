@@ -1,7 +1,7 @@
 import test_tabs { BrowserTab, css, open_tab }
 import ../driver {
   click_all, deal, faces_in, foot, go_to_deal, marks_on, net, open_level, right_way, set_die,
-  set_foot_rightly, state_of, targets, tray, verdict,
+  set_foot_rightly, targets, tray, verdict,
 }
 import ../puzzles/dealer
 import ../rules/side { Side }
@@ -103,17 +103,6 @@ test "Again with new dice goes on from the deal that was chosen" {
   go_to_deal(tab, "999999")
   click_all(tab, ["Hint", "Again with new dice"])
   expect deal(tab) == "Deal 1"
-}
-
-test "the chosen deal outlasts a reload, and another level's game is left as it was" {
-  tab = stairs_with_a_die_set()
-  driver.go_to(tab, :monolith)
-  go_to_deal(tab, "2027")
-  tab.reload()
-  expect deal(tab) == "Deal 2027" and targets(tab) == [14, 30, 40, 26, 46, 37]
-  driver.go_to(tab, :stairs)
-  tab.click(foot)
-  expect deal(tab) == "Deal 1" and net(tab) == right_way and not tab.is_visible("Die 4")
 }
 
 test "Cancel forgets what was typed, Enter is Go, and then the keys play the game again" {

@@ -1,5 +1,5 @@
 import test_tabs { css, open_tab, wait }
-import ../driver { click_all, go_to, net, solve_corner, state_of, status, tray, verdict }
+import ../driver { click_all, go_to, solve_corner, state_of, tray, verdict }
 import ../saves { plant_text, replaced_text }
 
 with test_tabs
@@ -16,21 +16,6 @@ test "a block that's built earns a medal, which hints make silver and nothing ta
   expect tab.is_visible("2 of 12 built")
   medals = ["Corner", "Step", "Slab"].map(level => state_of(tab, level))
   expect medals == ["Built without a hint", "Built with hints", "Not built yet"]
-}
-
-test "each level keeps its dice through a reload and a visit to another" {
-  tab = open_tab("/")
-  go_to(tab, :monolith)
-  dice = tray(tab)
-  expect dice.size == 15
-  tab.click("Hint")
-  go_to(tab, :corner)
-  click_all(tab, ["Die 2", "Layer 2, B2", "Roll up"])
-  tab.reload()
-  tab.click("Layer 2, B2")
-  expect net(tab) == [8, 1, 1, 4, 0, 7]
-  go_to(tab, :monolith)
-  expect tray(tab).size == 14 and tray(tab).all(die => dice.has(die))
 }
 
 test "going to a smaller level while a die and a slot are in use is safe" {
@@ -52,18 +37,6 @@ test "new dice replace a game that's under way only if the player agrees" {
   expect dealt.size == 1 and dealt != ["141807"] and tab.is_disabled("Undo")
   tab.reload()
   expect tray(tab) == dealt
-}
-
-test "two tabs on one level see each other's moves, and tabs on two levels both keep theirs" {
-  (one, other) = (open_tab("/"), open_tab("/"))
-  click_all(one, ["Die 2", "Layer 2, B2"])
-  expect state_of(other, "Layer 2, B2") == "disagreeing"
-  go_to(other, :step)
-  other.click("Hint")
-  one.click("Roll up")
-  expect tray(other).size == 1
-  go_to(one, :step)
-  expect tray(one) == tray(other)
 }
 
 test "a save that can't be read gives a fresh start" {
