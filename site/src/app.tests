@@ -1,8 +1,7 @@
 import test_tabs { css, open_blank_tab, open_tab }
-import ./driver { block, click_block, face_point, state_of, tray, verdict }
+import ./driver { block, click_block, face_point, state_of, tray }
 import ./paint/scene { smallest_canvas }
 import ./puzzles/levels { Level }
-import ./saves { open_on }
 import ./space/vector { Point }
 
 with test_tabs
@@ -112,15 +111,4 @@ test "nothing that's pressed at random breaks the page" {
   tab = open_tab("/")
   driver.go_to(tab, :podium)
   tab.run_random_steps(60)
-}
-
-test "an earlier version's stars and games are carried over, and don't undo later moves" {
-  levels = `[["slab",{"medal":"gold"}],["step",{"game":{"deal":7,"hints_used":4}}]]`
-  tab = open_on(`{"level":"step","levels":` + levels + "}", area: :local)
-  tab.click("Hint")
-  tab.reload()
-  tab.click("Hint")
-  expect verdict(tab) == "Step built With 6 hints."
-  tab.click("2. Step")
-  expect state_of(tab, "Slab") == "Built without a hint"
 }

@@ -1,7 +1,7 @@
 // What the page makes of a save that it can't read, or can read only in part.
 import test_tabs { BrowserTab, css, open_tab }
-import ./driver { deal, go_to, star }
-import ./saves { open_on }
+import ./driver { deal, go_to, solve_corner, star, state_of, tray }
+import ./saves { open_on, plant_text, replaced_text }
 
 with test_tabs
 
@@ -44,3 +44,22 @@ test "a save that can't be read at all starts afresh, and the page says so until
 }
 
 test "a first visit has no notice" { expect not open_tab("/").is_visible(notice) }
+
+test "a save that holds only the name of an unknown level opens Corner, with no notice" {
+  tab = open_tab("/")
+  plant_text(tab, `{"level":"castle"}`)
+  tab.reload()
+  expect tray(tab) == ["141807"] and not tab.is_visible(notice)
+}
+
+test "a level that this version doesn't know costs no other level its star" {
+  tab = open_tab("/")
+  levels = `[["step",{"medal":"gold"}],["castle",{"medal":"silver"}]]`
+  plant_text(tab, `{"level":"castle","levels":` + levels + "}")
+  tab.reload()
+  solve_corner(tab)
+  tab.reload()
+  tab.click("1. Corner")
+  expect tab.is_visible("2 of 12 built") and state_of(tab, "Step") == "Built without a hint"
+  expect replaced_text(tab).contains(levels)
+}

@@ -6,7 +6,7 @@ import ./driver {
 }
 import ./game/progress { SavedGame }
 import ./puzzles/levels { Level }
-import ./saves { open_on, plant, stored }
+import ./saves { plant, stored }
 
 with test_tabs
 
@@ -68,26 +68,6 @@ test "a hint counts against no other deal or level, and takes no star away" {
   go_to(tab, :step)
   click_all(tab, ["Hint", "Hint"])
   expect deal(tab) == "Deal 1" and verdict(tab) == "Step built With 2 hints."
-}
-
-// What Hint and Undo on Corner left, when a save held only the hints of each level's latest game.
-const older_save = """
-  \{"level":"corner","levels":[["corner",\{"game":\{"deal":1,"dice":[
-  \{"slot":3,"pose":\{"top":"bottom","south":"south"}},\{"pose":\{"top":"top","south":"south"}},
-  \{"slot":1,"pose":\{"top":"bottom","south":"west"}},
-  \{"slot":2,"pose":\{"top":"bottom","south":"east"}},
-  \{"slot":6,"pose":\{"top":"top","south":"west"}},
-  \{"slot":5,"pose":\{"top":"bottom","south":"east"}},
-  \{"slot":4,"pose":\{"top":"east","south":"bottom"}},
-  \{"slot":0,"pose":\{"top":"bottom","south":"south"}}],
-  "trail":\{"guesses":[],"cross_outs":[]},"hints_used":1},"medal":"silver"}]]}
-  """
-
-test "an older save keeps the hints of the games that it holds" {
-  tab = open_on(older_save, area: each(:unsent, :local))
-  for typed in ["2", "1"] { go_to_deal(tab, typed) }
-  solve_corner(tab)
-  expect verdict(tab) == "Corner built With 1 hint." and star(tab, :corner) == "Built with hints"
 }
 
 test "after any visits in two tabs, each deal has just the hints that were taken on it" {

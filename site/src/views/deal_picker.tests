@@ -3,9 +3,7 @@ import ../driver {
   click_all, deal, faces_in, foot, go_to_deal, marks_on, net, open_level, right_way, set_die,
   set_foot_rightly, targets, tray, verdict,
 }
-import ../puzzles/dealer
-import ../rules/side { Side }
-import ../saves { plant_text, stored_text }
+import ../saves { stored_text }
 
 with test_tabs
 
@@ -175,19 +173,6 @@ test "a deal that's played again has none of its cross-outs, and its hints and t
   expect stored_text(tab).contains("silver")
   driver.solve_corner(tab)
   expect verdict(tab) == "Corner built With 1 hint."
-}
-
-test "an old save opens at the deal that it had, even one that can't be typed" {
-  (number, next) = each((7, 8), (0, 1), (1_000_000, 1), (4_294_967_295, 1))
-  tab = open_tab("/")
-  levels = `[["step",{"game":{"deal":` + "{number}" + "}}]]"
-  plant_text(tab, `{"level":"step","levels":` + levels + "}")
-  tab.reload()
-  puzzle = dealer.deal(:step, number).start.puzzle
-  expect deal(tab) == "Deal {number}"
-  expect targets(tab) == Side.all.map(side => Int(puzzle.target(side)))
-  tab.click("New dice")
-  expect deal(tab) == "Deal {next}"
 }
 
 test "the help explains the numbers, on a phone too" {

@@ -1,6 +1,5 @@
 import test_tabs { css, open_tab, wait }
 import ../driver { click_all, go_to, solve_corner, state_of, tray, verdict }
-import ../saves { plant_text, replaced_text }
 
 with test_tabs
 
@@ -39,13 +38,6 @@ test "new dice replace a game that's under way only if the player agrees" {
   expect tray(tab) == dealt
 }
 
-test "a save that can't be read gives a fresh start" {
-  tab = open_tab("/")
-  plant_text(tab, `{"level":"castle"}`)
-  tab.reload()
-  expect tray(tab) == ["141807"]
-}
-
 test "the pointer may rest on a slot that the next level doesn't have" {
   tab = open_tab("/")
   solve_corner(tab)
@@ -54,18 +46,6 @@ test "the pointer may rest on a slot that the next level doesn't have" {
   tab.point_at(driver.block(), corner.x, corner.y)
   tab.press("enter")
   expect tray(tab).size == 2 and tab.count(css(".net li")) == 6
-}
-
-test "a level that this version doesn't know costs no other level its star" {
-  tab = open_tab("/")
-  levels = `[["step",{"medal":"gold"}],["castle",{"medal":"silver"}]]`
-  plant_text(tab, `{"level":"castle","levels":` + levels + "}")
-  tab.reload()
-  solve_corner(tab)
-  tab.reload()
-  tab.click("1. Corner")
-  expect tab.is_visible("2 of 12 built") and state_of(tab, "Step") == "Built without a hint"
-  expect replaced_text(tab).contains(levels)
 }
 
 test "the list of levels gives each block's size" {
