@@ -1,34 +1,74 @@
 // A yes to New dice or Go gives up only the game that was asked about.
-import test_tabs { css, open_tab }
+import test_tabs { BrowserTab, css, open_tab }
 import ./driver { click_all, deal, go_to_deal, open_level, tray }
 import ./game/play { Step, take_step }
 import ./game/progress { SavedGame }
-import ./saves { plant, stored }
+import ./saves { plant, plant_game, stored }
 
 with test_tabs
 
-type Meanwhile = leaves_and_comes_back | takes_a_hint | nothing
+type Meanwhile = nothing | takes_a_hint | leaves_and_comes_back | goes_to(Int) | deals_again
 
-test "a yes only closes the question if another tab has played on, even on the same deal" {
-  set_time_limit(2m)
+fn leave_for(tab: BrowserTab, number: Int) {
+  go_to_deal(tab, "{number}")
+  tab.click("Go to deal {number}")
+}
+
+fn play_on(tab: BrowserTab, meanwhile: Meanwhile) {
+  match meanwhile {
+    :nothing => {}
+    :takes_a_hint => tab.click("Hint")
+    :leaves_and_comes_back => {
+      leave_for(tab, 3)
+      go_to_deal(tab, "1")
+      click_all(tab, ["Hint", "Hint"])
+    }
+    :goes_to(number) => {
+      leave_for(tab, number)
+      tab.click("Hint")
+    }
+    :deals_again => click_all(tab, ["New dice", "Deal new dice", "Hint", "Hint"])
+  }
+}
+
+test "a yes only closes the question if another tab has played on, on this deal or another" {
+  set_time_limit(5m)
+  (asks_to_go, meanwhile, number, dice_left): (Bool, Meanwhile, Int, Int) = each(
+    (true, :nothing, 7, 3),
+    (true, :takes_a_hint, 1, 1),
+    (true, :leaves_and_comes_back, 1, 1),
+    (true, :goes_to(7), 7, 2),
+    (true, :goes_to(9), 9, 2),
+    (false, :deals_again, 2, 1),
+  )
   (asked, other) = (open_level(:slab), open_tab("/"))
   asked.click("Hint")
-  go_to_deal(asked, "9")
-  meanwhile: Meanwhile = each(:leaves_and_comes_back, :takes_a_hint, :nothing)
-  if meanwhile == :leaves_and_comes_back {
-    go_to_deal(other, "3")
-    other.click("Go to deal 3")
-    go_to_deal(other, "1")
-    click_all(other, ["Hint", "Hint"])
-  }
+  if asks_to_go { go_to_deal(asked, "7") } else { asked.click("New dice") }
+  play_on(other, meanwhile)
+  before = stored(other)
 
-  if meanwhile == :takes_a_hint { other.click("Hint") }
-  asked.click("Go to deal 9")
+  asked.click(if asks_to_go { "Go to deal 7" } else { "Deal new dice" })
   expect asked.count(css("dialog[open]")) == 0
+  expect (stored(other) == before) == (meanwhile != :nothing)
   for tab in [asked, other] {
-    expect (deal(tab), tray(tab).size)
-      == if meanwhile == :nothing { ("Deal 9", 3) } else { ("Deal 1", 1) }
+    expect deal(tab) == "Deal {number}" and tray(tab).size == dice_left
   }
+}
+
+test "a yes gives up a game only if it has the deal and the hints that were asked about" {
+  set_time_limit(2m)
+  tab = open_level(:step)
+  click_all(tab, ["Hint", "New dice"])
+
+  number: u32 = each(1, 2, 3)
+  var play = SavedGame { deal: number }.resume(:step)
+  for _ in 0..each(0..=2) { play.take_hint() }
+  theirs = SavedGame.of(play, number)
+  plant_game(tab, :step, theirs)
+
+  tab.click("Deal new dice")
+  kept = stored(tab).record(:step).game
+  expect if number == 1 and play.hints_used == 1 { kept.deal == 2 } else { kept == theirs }
 }
 
 test "after any kind of move elsewhere, a yes acts exactly if the game is as it was" {

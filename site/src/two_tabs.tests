@@ -79,34 +79,6 @@ test "tabs that take turns on two levels keep every hint and both stars" {
   expect ["Step", "Slab"].all(level => state_of(tabs[1], level) == "Built with hints")
 }
 
-test "agreeing to give up these dice doesn't give up the next ones, which another tab has begun" {
-  set_time_limit(2m)
-  asked = open_tab("/")
-  go_to(asked, :slab)
-  click_all(asked, ["Hint", "New dice"])
-  other = open_tab("/")
-  click_all(other, ["New dice", "Deal new dice", "Hint", "Hint"])
-  asked.click("Deal new dice")
-  expect tray(other).size == 1
-}
-
-test "whatever another tab does meanwhile, a yes gives up just the game that was asked about" {
-  set_time_limit(2m)
-  tab = open_tab("/")
-  go_to(tab, :step)
-  click_all(tab, ["Hint", "New dice"])
-
-  deal: u32 = each(1, 2, 3)
-  var play = SavedGame { deal }.resume(:step)
-  for _ in 0..each(0..=2) { play.take_hint() }
-  theirs = SavedGame.of(play, deal)
-  plant_game(tab, :step, theirs)
-
-  tab.click("Deal new dice")
-  kept = stored(tab).record(:step).game
-  expect if deal == 1 and play.hints_used == 1 { kept.deal == 2 } else { kept == theirs }
-}
-
 test "a deal that's chosen in one tab is followed by the other" {
   set_time_limit(2m)
   tabs = [open_level(:arch), open_tab("/")]
@@ -129,19 +101,6 @@ test "Go acts on the deal that's open when it's pressed, though another tab has 
   typing.click("Go")
   expect stored(other) == before
   expect typing.is_visible("You'll leave deal 7, and its moves will be lost.") == (typed == "1")
-}
-
-test "a yes to Go doesn't give up another deal, which another tab has begun meanwhile" {
-  set_time_limit(2m)
-  (asked, other) = (open_level(:slab), open_tab("/"))
-  asked.click("Hint")
-  go_to_deal(asked, "7")
-  number = each(7, 9)
-  go_to_deal(other, "{number}")
-  click_all(other, ["Go to deal {number}", "Hint"])
-  before = stored(other)
-  asked.click("Go to deal 7")
-  expect stored(other) == before and driver.deal(asked) == "Deal {number}"
 }
 
 test "a tab that has missed another's moves doesn't go to a deal over them" {
