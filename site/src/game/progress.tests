@@ -4,19 +4,6 @@ import ../rules/trail { Guess, Way }
 import ./advice
 import ./play { Step, take_step }
 
-test "a game comes back as it was saved" {
-  var play = SavedGame { deal: 7 }.resume(:slab)
-  play.take_hint()
-  play.choose_die(play.board.tray()[0])
-  play.roll(:east)
-  saved = json.decode<Progress>(json.encode(Progress {
-    levels: Map.of([Level.slab], level => (level, Record { game: SavedGame.of(play, 7) })),
-  }))
-
-  back = saved.record(:slab).game.resume(:slab)
-  expect back.board == play.board and back.hints_used == 1
-}
-
 test "any game on any level comes back through JSON" (level: Level, steps: List<Step>) {
   var play = SavedGame { deal: 2 }.resume(level), progress = Progress {}
   for step in steps { take_step(edit play, step) }
@@ -36,6 +23,7 @@ test "a save from the first version is still read" {
   ]
   game = `{"deal":7,"dice":[` + dice.join(",") + `],"hints_used":1}`
   text = `{"level":"slab","levels":[["slab",{"game":` + game + `,"medal":"silver"}]]}`
+  expect read_save(text) == json.decode<Progress>(text)
   record = json.decode<Progress>(text).record(:slab)
   play = record.game.resume(:slab)
   expect record.medal == :silver and play.hints_used == 1
@@ -65,10 +53,14 @@ test "a saved guess is dropped if its slot is a given die's, or isn't in the blo
   expect play.trail.guesses.map(it => it.way.slot) == [1]
 }
 
-test "a save with an impossible orientation isn't read" {
-  saved = `{"levels":[["step",{"game":{"dice":[{"pose":{"top":"top","south":"east"}}]}}]]}`
-  expect json.try_decode<Progress>(saved) is not none
-  expect json.try_decode<Progress>(saved.replace("east", "bottom")) is none
+test "a game with an impossible orientation is lost, and its level keeps its star" {
+  game = `{"deal":7,"dice":[{"pose":{"top":"top","south":"east"}}]}`
+  sound = `{"levels":[["step",{"game":` + game + `,"medal":"gold"}]]}`
+  impossible = sound.replace("east", "bottom")
+  expect json.try_decode<Progress>(sound) is not none
+  expect json.try_decode<Progress>(impossible) is none
+  expect (read_save(sound) else Progress {}).record(:step).game.deal == 7
+  expect (read_save(impossible) else Progress {}).record(:step) == Record { medal: :gold }
 }
 
 test "whichever word of a save is spoiled, only the star or the game that it's in is lost" {
