@@ -1,6 +1,6 @@
 // What the page makes of a save that it can't read, or can read only in part.
 import test_tabs { BrowserTab, css, open_tab }
-import ./driver { deal, go_to, solve_corner, star, state_of, tray }
+import ./driver { click_all, deal, go_to, go_to_deal, solve_corner, star, state_of, tray, verdict }
 import ./saves { open_on, plant_text, replaced_text }
 
 with test_tabs
@@ -27,6 +27,19 @@ test "an entry that can't be read costs no other level its game or star" {
 
   go_to(tab, :step)
   expect deal(tab) == "Deal 1"
+}
+
+test "a count of hints that can't be read costs no other deal its hints" {
+  set_time_limit(2m)
+  record = `{"game":{"deal":7,"hints_used":1},"medal":"silver","other_hints":[[1,2],[9,"x"],[3,4]]}`
+  tab = open_on(`{"level":"slab","levels":[["slab",` + record + "]]}")
+  expect place(tab) == "3. Slab, Deal 7" and not tab.is_visible(notice)
+  expect star(tab, :slab) == "Built with hints"
+  for (number, hints) in [(7, 4), (1, 5), (9, 3), (3, 7)] {
+    if number != 7 { go_to_deal(tab, "{number}") }
+    click_all(tab, ["Hint", "Hint", "Hint"])
+    expect verdict(tab) == "Slab built With {hints} hints."
+  }
 }
 
 test "a save that can't be read at all starts afresh, and the page says so until it's dismissed" {

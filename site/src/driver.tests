@@ -63,6 +63,9 @@ pub fn net(tab: BrowserTab) -> List<Int> {
   Side.all.map(side => tab.count(css(".face-{side.name} .shown circle")))
 }
 
+// The wall that's in front, as the net names it.
+pub fn front(tab: BrowserTab) -> Text { tab.texts(css(".net .name"))[2] }
+
 // The tags in the net, in the same order.
 pub fn needs(tab: BrowserTab) -> List<Text> {
   Side.all.map(side => tab.texts(css(".face-{side.name} .need")).join(""))

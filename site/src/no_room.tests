@@ -1,7 +1,7 @@
 // What's kept when the browser's storage has been full for a while.
 import random
 import test_tabs { open_tab }
-import ./driver { go_to, open_level, solve_corner, star, tray, verdict }
+import ./driver { click_all, go_to, open_level, solve_corner, star, tray, verdict }
 import ./game/progress { SavedGame }
 import ./puzzles/levels { Level }
 import ./saves { plant, stored }
@@ -76,6 +76,18 @@ test "however the storage fills and clears, a move that has room is saved, and n
   }
 }
 
+test "a star that had no room is lost by a reload, unless a change of level has saved it" {
+  set_time_limit(2m)
+  changes_level = each(false, true)
+  tab = open_tab("/")
+  tab.set_storage_full(true)
+  solve_corner(tab)
+  tab.set_storage_full(false)
+  if changes_level { go_to(tab, :step) }
+  tab.reload()
+  expect star(tab, :corner) == if changes_level { "Built without a hint" } else { "Not built yet" }
+}
+
 test "what was played with no room is saved with the next move, whatever another tab has saved" {
   set_time_limit(2m)
   first = open_tab("/")
@@ -98,7 +110,7 @@ test "moves that had no room give way to another tab's on that level, but their 
   set_time_limit(2m)
   first = open_level(:slab)
   first.set_storage_full(true)
-  driver.click_all(first, ["Hint", "Hint", "Hint"])
+  click_all(first, ["Hint", "Hint", "Hint"])
   first.set_storage_full(false)
 
   second = open_tab("/")
@@ -108,6 +120,21 @@ test "moves that had no room give way to another tab's on that level, but their 
   expect star(second, :slab) == "Built with hints"
   second.click("Hint")
   expect verdict(second) == "Slab built With 6 hints."
+}
+
+test "moves that had no room give way even if another tab has only chosen their level" {
+  set_time_limit(2m)
+  first = open_tab("/")
+  first.set_storage_full(true)
+  go_to(first, :slab)
+  first.click("Hint")
+  expect tray(first).size == 2
+  first.set_storage_full(false)
+
+  second = open_level(:slab)
+  expect tray(first).size == 3
+  click_all(first, ["Hint", "Hint", "Hint"])
+  for tab in [first, second] { expect verdict(tab) == "Slab built With 4 hints." }
 }
 
 test "after a failed save, a tab that has missed another's doesn't save over it" {
@@ -131,9 +158,9 @@ test "after a failed save, a tab that has missed another's doesn't save over it"
 test "the choice of sound is saved again too" {
   (first, second) = (open_tab("/"), open_tab("/"))
   first.set_storage_full(true)
-  driver.click_all(first, ["Sound", "Sound"])
+  click_all(first, ["Sound", "Sound"])
   first.set_storage_full(false)
-  driver.click_all(second, ["Sound", "Sound"])
+  click_all(second, ["Sound", "Sound"])
   first.click("Sound")
   first.reload()
   expect first.attribute("Sound", "aria-pressed") == "false"

@@ -38,9 +38,9 @@ test "the keys redo a move, explode the block and walk round it" {
   tab.click("Die 2")
   for key in ["up", "ctrl+z", "ctrl+shift+z", "x"] { tab.press(key) }
   expect net(tab) == [8, 1, 1, 4, 0, 7] and tab.is_visible("Close up")
-  for (key, front) in [("d", "East"), ("a", "South"), ("a", "West")] {
+  for (key, wall) in [("d", "East"), ("a", "South"), ("a", "West")] {
     tab.press(key)
-    expect tab.texts(css(".net .name"))[2] == front
+    expect driver.front(tab) == wall
   }
 }
 

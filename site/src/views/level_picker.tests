@@ -1,5 +1,5 @@
 import test_tabs { css, open_tab, wait }
-import ../driver { click_all, go_to, solve_corner, state_of, tray, verdict }
+import ../driver { click_all, front, go_to, go_to_deal, solve_corner, state_of, tray, verdict }
 
 with test_tabs
 
@@ -25,6 +25,18 @@ test "going to a smaller level while a die and a slot are in use is safe" {
   go_to(tab, :step)
   wait(1s)
   expect tray(tab) == ["229413", "238206"] and tab.is_visible("Explode")
+}
+
+test "choosing the open level changes nothing, but another deal resets Undo and the view" {
+  tab = open_tab("/")
+  click_all(tab, ["Die 2", "Layer 2, B2"])
+  expect tab.is_visible("Every die is in, but the block isn't right yet.")
+  click_all(tab, ["Explode", "Walk round to the right"])
+  go_to(tab, :corner)
+  expect tab.is_enabled("Undo") and tab.is_visible("Close up") and front(tab) == "East"
+  go_to_deal(tab, "2")
+  tab.click("Go to deal 2")
+  expect tab.is_disabled("Undo") and tab.is_visible("Explode") and front(tab) == "South"
 }
 
 test "new dice replace a game that's under way only if the player agrees" {

@@ -4,6 +4,18 @@ import ../space/vector { Point }
 
 with test_tabs
 
+test "while nothing is wrong, the advice says what to do next" {
+  tab = driver.open_level(:step)
+  expect status(tab) == ["Make touching faces match, and each wall add up. Choose a die or a slot."]
+  tab.click("Layer 1, A1")
+  expect status(tab) == ["The gray dice were given, and can't be moved."]
+  tab.click("Die 3")
+  expect status(tab) == ["Now choose a slot for it. You can roll it before or after."]
+  tab.click("Roll up")
+  tab.press("escape")
+  expect status(tab) == ["Choose a die from the tray, or an empty slot to see what it needs."]
+}
+
 test "a slot is called hopeless once its die is used elsewhere, and not after that's undone" {
   tab = open_tab("/")
   go_to(tab, :step)

@@ -41,7 +41,7 @@ test "pointing at a wall's total lights its faces, and a click turns to it" {
   // From behind, the 3 on the north of the second slot is at the bottom left.
   tab.click(css(".wall-north"))
   wait(2s)
-  expect tab.texts(css(".net .name"))[2] == "North"
+  expect driver.front(tab) == "North"
   expect is_painted(tab, face_point(tab, :corner, 2, :south), (29, 91, 216))
 }
 
