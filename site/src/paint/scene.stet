@@ -5,7 +5,7 @@ import ../rules/judge { Seam }
 import ../rules/side { Side }
 import ../space/layout { Layout }
 import ../space/motion { Motion }
-import ../space/patch { Patch }
+import ../space/patch { Patch, spread_out }
 import ../space/vector { toward }
 import ./die_picture { DiePicture }
 import ./guess_picture { Badge }
@@ -80,35 +80,23 @@ fn Scene.warning_patches(self) -> List<Patch> {
   @hopeless_slots.map(slot => slot_picture.warning_patch(@layout.camera, @layout.centers[slot]))
 }
 
-// A label for each pair of faces that disagree. Each keeps clear of the warning signs and the other
-// labels, if the canvas has room.
+// A label for each pair of faces that disagree, clear of the warning signs.
 pub fn Scene.labels(self) -> List<Label> {
-  var taken = @warning_patches()
-  var labels = List<Label>()
-  for seam in @seams {
-    if seam.agrees() { continue }
-    wanted = seam_picture.label_patch(@layout, seam)
-    patch = wanted.clear_of(taken, @layout.canvas) else wanted
-    taken.push(patch)
-    labels.push(Label { seam, patch })
-  }
-
-  labels
+  seams = @seams.filter(seam => not seam.agrees())
+  wanted = seams.map(seam => seam_picture.label_patch(@layout, seam))
+  patches = spread_out(wanted, @warning_patches(), @layout.canvas)
+  List.filled_by(seams.size, at => Label { seam: seams[at], patch: patches[at] })
 }
 
-// A badge for each guess. Each keeps clear of the warning signs, the labels that are showing and
-// the other badges, if the canvas has room.
+// A badge for each guess, clear of the warning signs and the labels that are showing.
 pub fn Scene.badges(self, labels: [Label]) -> List<Badge> {
-  var taken = @warning_patches() + labels.map(label => label.patch)
-  var badges = List<Badge>()
-  for at, slot in @guessed_slots {
-    wanted = guess_picture.badge_patch(@layout, slot)
-    patch = wanted.clear_of(taken, @layout.canvas) else wanted
-    taken.push(patch)
-    badges.push(Badge { number: at + 1, slot, patch })
-  }
-
-  badges
+  wanted = @guessed_slots.map(slot => guess_picture.badge_patch(@layout, slot))
+  patches = spread_out(wanted, @warning_patches() + labels.map(it => it.patch), @layout.canvas)
+  List.filled_by(patches.size, at => Badge {
+    number: at + 1,
+    slot: @guessed_slots[at],
+    patch: patches[at],
+  })
 }
 
 pub fn Scene.look(self, slot: Int) -> SlotLook {

@@ -13,8 +13,16 @@ fn Patch.is_within(self, canvas: Point) -> Bool {
   half.x <= @middle.x <= canvas.x - half.x and half.y <= @middle.y <= canvas.y - half.y
 }
 
+// Moves each patch in turn clear of the obstacles and the patches before it. One that has no room
+// nearby stays where it's wanted.
+pub fn spread_out(wanted: [Patch], obstacles: [Patch], canvas: Point) -> List<Patch> {
+  var taken: List<Patch> = obstacles
+  for patch in wanted { taken.push(patch.clear_of(taken, canvas) else patch) }
+  taken[obstacles.size..]
+}
+
 // This patch, moved as little as it takes to clear the others, or none if there's no room nearby.
-pub fn Patch.clear_of(self, others: [Patch], canvas: Point) -> Patch? {
+fn Patch.clear_of(self, others: [Patch], canvas: Point) -> Patch? {
   for step in 0..2500 {
     moved = Patch { ..self, middle: @middle + nudge(step) }
     if moved.is_within(canvas) and not others.any(other => moved.overlaps(other)) { return moved }
