@@ -1,4 +1,5 @@
-// The game that's on the page. The views read it here, and change it through these functions.
+// The game that's on the page. The views read it here, and make their moves through these
+// functions. They change the level or the deal through navigation.stet.
 import widgets/toasts
 import ../puzzles/deal_numbers { DealNumber }
 import ../puzzles/levels { Level }
@@ -10,7 +11,7 @@ import ./progress { SavedGame, medal_for }
 import ./saving
 import ./sound
 
-live saved = saving.browser_save(on.change: follow_other_tab())
+live saved = saving.browser_save(on.change: follow_save())
 
 pub var level = @saved.progress.level
 pub var deal_number = @saved.progress.record(@level).game.deal
@@ -65,8 +66,8 @@ pub fn start_over() { change(it => it.start_over()) }
 
 pub fn take_hint() { change(it => it.take_hint()) }
 
-// Goes to a level, as the player last left it.
-pub fn open(next: Level) {
+// Opens a level, as the player last left it.
+pub fn open_level(next: Level) {
   @level = next
   resume(@saved.progress.record(next).game)
   save()
@@ -101,8 +102,9 @@ fn resume(game: SavedGame) {
 
 fn save() { @saved.keep(@level, @current, medal_for(@play)) }
 
-// If another tab has played this level, its moves come here, or the next save would erase them.
-fn follow_other_tab() {
+// Shows the save's game of this level, if that isn't the one on the page. Another tab may have
+// played it, or this tab's own move may just have been dropped, or had other hints added to it.
+fn follow_save() {
   record = @saved.progress.levels.get(@level) else return
   if record.game != @current { resume(record.game) }
 }

@@ -1,7 +1,5 @@
 // How the player is looking at the block, and the animation that follows the game.
 import math { pi }
-import ../puzzles/deal_numbers { DealNumber }
-import ../puzzles/levels { Level }
 import ../rules/side { Side }
 import ../space/camera { Angle }
 import ../space/motion { Motion }
@@ -43,18 +41,8 @@ task celebrate {
   @shown.cheer = 1.0
 }
 
-pub fn go_to(level: Level) {
-  game.open(level)
-  arrive()
-}
-
-pub fn go_to_deal(number: DealNumber) {
-  game.open_deal(number)
-  arrive()
-}
-
-// A new puzzle has other dice, so the animation starts afresh.
-fn arrive() {
+// A new puzzle has other dice, so the view and the animation start afresh.
+pub fn reset() {
   @angle = Angle {}
   @is_open = false
   @shown = Motion.arriving(game.board, @angle)

@@ -1,7 +1,7 @@
 // The box in which a deal's number is typed.
 import widgets/dialog
-import ../game/dealing
 import ../game/game
+import ../game/navigation
 import ../puzzles/deal_numbers
 
 pub view DealPicker(on.close) {
@@ -15,7 +15,7 @@ pub view DealPicker(on.close) {
     }
 
     on.close()
-    dealing.go_to(number)
+    navigation.go_to_deal(number)
   }
 
   <dialog.Dialog class="deal-picker" aria-label="Go to a deal" on.close={on.close()}>

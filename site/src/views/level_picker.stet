@@ -3,8 +3,8 @@ import browser
 import icons { Icon }
 import widgets/dialog
 import ../game/game
+import ../game/navigation
 import ../game/progress { Medal }
-import ../game/viewpoint
 import ../paint/pen { fresh_pen }
 import ../paint/thumbnail { paint_thumbnail }
 import ../puzzles/levels { Level }
@@ -27,7 +27,7 @@ pub view LevelPicker(on.close) {
         <LevelCard
           level={level}
           on.click={
-            if level != game.level { viewpoint.go_to(level) }
+            navigation.go_to_level(level)
             on.close()
           }
         />

@@ -1,6 +1,6 @@
 import icons { Icon }
-import ../game/dealing
 import ../game/game
+import ../game/navigation
 import ../game/sound
 import ../game/viewpoint
 import ./help { Help }
@@ -18,7 +18,7 @@ pub view Toolbar() {
     <Tool label="Start over" disabled={game.play.is_as_dealt()} on.click={game.start_over()}>
       <Icon name={icons.eraser}/>
     </Tool>
-    <Tool label="New dice" on.click={dealing.deal_again()}><Icon name={icons.dices}/></Tool>
+    <Tool label="New dice" on.click={navigation.go_to_next_deal()}><Icon name={icons.dices}/></Tool>
     <Tool label="Hint" disabled={game.is_solved} on.click={game.take_hint()}>
       <Icon name={icons.lightbulb}/>
     </Tool>

@@ -1,9 +1,8 @@
 // Takes the place of the tray once the block is built.
 import icons { Icon }
-import ../game/dealing
 import ../game/game
+import ../game/navigation
 import ../game/progress { medal_for }
-import ../game/viewpoint
 import ./level_picker { MedalMark }
 
 pub view Victory(on.choose_level) {
@@ -18,9 +17,9 @@ pub view Victory(on.choose_level) {
       </p>
     </hgroup>
     <div class="choices">
-      <button on.click={dealing.deal_again()}>"Again with new dice"</button>
+      <button on.click={navigation.go_to_next_deal()}>"Again with new dice"</button>
       if game.level.next() is some(next) {
-        <button class="primary" autofocus on.click={viewpoint.go_to(next)}>
+        <button class="primary" autofocus on.click={navigation.go_to_level(next)}>
           "Next: {next.title}"
           <Icon name={icons.arrow_right}/>
         </button>
