@@ -106,8 +106,8 @@ test "a hint counts in a tab that hasn't heard of it, though the level's game lo
   go_to(tab, :corner)
   var saved = stored(tab)
   game = saved.record(:corner).game
-  saved.keep(:corner, SavedGame { deal: 2, hints_used: 1 }, :unearned)
-  saved.keep(:corner, game, :unearned)
+  saved.add_game(:corner, SavedGame { deal: 2, hints_used: 1 }, :unearned)
+  saved.add_game(:corner, game, :unearned)
   plant(tab, saved, is_heard: false)
   go_to_deal(tab, "2")
   driver.finish_by_hand(tab, :corner, number: 2)

@@ -146,7 +146,7 @@ test "after a failed save, a tab that has missed another's doesn't save over it"
 
   var theirs = stored(tab)
   level: Level = each(:step, :slab)
-  theirs.keep(level, SavedGame { deal: 5 }, :gold)
+  theirs.add_game(level, SavedGame { deal: 5 }, :gold)
   plant(tab, theirs, is_heard: false)
   tab.click("Hint")
   record = stored(tab).record(level)

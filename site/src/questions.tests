@@ -90,8 +90,8 @@ test "after any kind of move elsewhere, a yes acts exactly if the game is as it 
   var theirs = stored(tab)
   var play = theirs.record(:corner).game.resume(:corner)
   for step in steps { take_step(edit play, step) }
-  theirs.keep(:corner, SavedGame.of(play, 1), :unearned)
-  theirs.keep(:slab, SavedGame { deal: 5 }, :gold)
+  theirs.add_game(:corner, SavedGame.of(play, 1), :unearned)
+  theirs.add_game(:slab, SavedGame { deal: 5 }, :gold)
   plant(tab, theirs, is_heard: is_heard)
 
   tab.click(if asks_to_go { "Go to deal 2" } else { "Deal new dice" })

@@ -31,7 +31,7 @@ pub fn plant(tab: BrowserTab, save: Progress, is_heard: Bool = true) {
 // Plants a save that holds this game and nothing else.
 pub fn plant_game(tab: BrowserTab, level: Level, game: SavedGame, is_heard: Bool = true) {
   var save = Progress()
-  save.keep(level, game, :unearned)
+  save.add_game(level, game, :unearned)
   plant(tab, save, is_heard: is_heard)
 }
 

@@ -49,7 +49,7 @@ test "a tab that has missed another's guess takes it up, and its dropped move ea
   var play = saved.record(:corner).game.resume(:corner)
   play.choose_slot(7)
   play.guess()
-  saved.keep(:corner, SavedGame.of(play, 1), :unearned)
+  saved.add_game(:corner, SavedGame.of(play, 1), :unearned)
   plant(tab, saved, is_heard: false)
 
   tab.click("Roll left")
@@ -113,7 +113,7 @@ test "a tab that has missed another's moves doesn't go to a deal over them" {
 test "a tab that has missed another level's star still shows its own next move" {
   tab = open_level(:step)
   var saved = stored(tab)
-  saved.keep(:slab, SavedGame {}, :gold)
+  saved.add_game(:slab, SavedGame {}, :gold)
   plant(tab, saved, is_heard: false)
   tab.click("Hint")
   expect tray(tab).size == 1 and tab.is_enabled("Undo")
@@ -125,7 +125,7 @@ test "a missed save that leaves a tab's game alone makes no difference to what i
   tabs = [open_tab("/", browser: "missed"), open_tab("/", browser: "alone")]
   for tab in tabs { click_all(tab, ["Die 2", "Layer 2, B2"]) }
   var saved = stored(tabs[0])
-  saved.keep(:slab, SavedGame { deal: 5 }, :gold)
+  saved.add_game(:slab, SavedGame { deal: 5 }, :gold)
   plant(tabs[0], saved, is_heard: false)
 
   for tab in tabs { tab.click(step) }

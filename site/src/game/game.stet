@@ -100,7 +100,7 @@ fn resume(game: SavedGame) {
   @pointed_slot = none
 }
 
-fn save() { @saved.keep(@level, @current, medal_for(@play)) }
+fn save() { @saved.add_game(@level, @current, medal_for(@play)) }
 
 // Shows the save's game of this level, if that isn't the one on the page. Another tab may have
 // played it, or this tab's own move may just have been dropped, or had other hints added to it.

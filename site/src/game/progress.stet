@@ -124,11 +124,11 @@ fn read_part<T: Json + Owned>(part: RawJson?) -> T? { json.try_decode<T>(json.en
 
 pub fn Progress.record(self, level: Level) -> Record { @levels.get(level) else Record {} }
 
-pub fn Progress.keep(edit self, level: Level, game: SavedGame, medal: Medal) {
+pub fn Progress.add_game(edit self, level: Level, game: SavedGame, medal: Medal) {
   // No medal is ever lost, and no other level is touched.
   claim Int(@record(level).medal) == max(Int(medal), Int(old @record(level).medal))
   claim every other: Level { other == level or @record(other) == old @record(other) }
-  claim is_kept(game, old @record(level), @record(level)) and @level == level
+  claim holds_game(game, old @record(level), @record(level)) and @level == level
 
   var record = @record(level)
   record.replace_game(game)
@@ -139,7 +139,7 @@ pub fn Progress.keep(edit self, level: Level, game: SavedGame, medal: Medal) {
 
 // The record has this game, with any more hints that its deal had had, and they count against no
 // other deal.
-spec fn is_kept(game: SavedGame, before: Record, after: Record) -> Bool {
+spec fn holds_game(game: SavedGame, before: Record, after: Record) -> Bool {
   after.game == SavedGame { ..game, hints_used: max(game.hints_used, before.hints_on(game.deal)) }
     and every deal: u32 {
       deal == game.deal or after.hints_on(deal) == before.hints_on(deal)
@@ -148,7 +148,7 @@ spec fn is_kept(game: SavedGame, before: Record, after: Record) -> Bool {
 
 // `known` is the level's game as this tab last heard of it. If another tab has played on since
 // then, its game stands, or its moves would be lost and its hints forgiven.
-pub fn Progress.keep_unless_overtaken(
+pub fn Progress.add_game_unless_overtaken(
   edit self,
   level: Level,
   known: SavedGame,
@@ -159,7 +159,7 @@ pub fn Progress.keep_unless_overtaken(
   claim if is_overtaken {
     @record(level) == old @record(level)
   } else {
-    is_kept(game, old @record(level), @record(level))
+    holds_game(game, old @record(level), @record(level))
       and Int(@record(level).medal) == max(Int(medal), Int(old @record(level).medal))
   }
 
@@ -168,7 +168,7 @@ pub fn Progress.keep_unless_overtaken(
   if @levels.get(level) is some(latest) and latest.game != known {
     @level = level
   } else {
-    @keep(level, game, medal)
+    @add_game(level, game, medal)
   }
 }
 

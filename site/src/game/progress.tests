@@ -7,7 +7,7 @@ import ./play { Step, take_step }
 test "any game on any level comes back through JSON" (level: Level, steps: List<Step>) {
   var play = SavedGame { deal: 2 }.resume(level), progress = Progress {}
   for step in steps { take_step(edit play, step) }
-  progress.keep(level, SavedGame.of(play, 2), :unearned)
+  progress.add_game(level, SavedGame.of(play, 2), :unearned)
   saved = json.decode<Progress>(json.encode(progress))
   back = saved.record(saved.level).game.resume(saved.level)
   expect back.board == play.board and back.hints_used == play.hints_used
@@ -72,7 +72,7 @@ test "whichever word of a save is spoiled, only the star or the game that it's i
     play.back_out()
     play.take_hint()
     play.guess()
-    whole.keep(level, SavedGame.of(play, 7), medal)
+    whole.add_game(level, SavedGame.of(play, 7), medal)
   }
 
   text = json.encode(whole)

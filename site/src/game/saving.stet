@@ -8,7 +8,7 @@ const save_key = "block-of-dice"
 // This tab's progress, and the save that it was last brought up to date with.
 data Unsaved { progress: Progress, stored: Progress }
 
-// `on.change` runs after each `keep`, and whenever another tab's save has been taken in.
+// `on.change` runs after each `add_game`, and whenever another tab's save has been taken in.
 pub helper browser_save(on.change) {
   // Earlier versions saved in `:local`. What they left stands in until this one's first save.
   var earlier_text = Storage.get(:local, save_key)
@@ -44,15 +44,15 @@ pub helper browser_save(on.change) {
   pub live is_unreadable =
     @slot.is_unreadable or (@slot.found is none and @earlier_text is not none and @earlier is none)
 
-  pub fn keep(level: Level, game: SavedGame, medal: Medal) {
+  pub fn add_game(level: Level, game: SavedGame, medal: Medal) {
     known = copy @progress.record(level).game
     @is_saving = true
     catch_up()
     if @unsaved is none {
-      @slot.change(it => it.keep_unless_overtaken(level, known, game, medal))
+      @slot.change(it => it.add_game_unless_overtaken(level, known, game, medal))
     } else {
       var next = copy @progress
-      next.keep_unless_overtaken(level, known, game, medal)
+      next.add_game_unless_overtaken(level, known, game, medal)
       @slot.set(next)
     }
 
