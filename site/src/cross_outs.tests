@@ -7,7 +7,6 @@ import ./driver {
 }
 import ./game/guessing { Memory, Walk }
 import ./game/play { Index, Play }
-import ./game/progress { SavedGame }
 import ./game/words
 import ./puzzles/dealer
 import ./puzzles/levels { Level }
@@ -15,6 +14,7 @@ import ./rules/fit
 import ./rules/model { Model }
 import ./rules/side { Side }
 import ./saves { plant_game }
+import ./saving/saved_game { SavedGame }
 
 with test_tabs
 

@@ -4,7 +4,6 @@ import ./driver {
   block, click_all, click_block, face_point, is_painted, layout_of, needs, net, state_of, status,
   tray,
 }
-import ./game/progress { SavedGame }
 import ./paint/scene { exploded }
 import ./puzzles/dealer
 import ./puzzles/levels { Level }
@@ -14,6 +13,7 @@ import ./rules/model { Model }
 import ./rules/placing { placings_of, set_up }
 import ./rules/side { Side }
 import ./saves { plant_game }
+import ./saving/saved_game { SavedGame }
 import ./space/layout { exploded_spacing }
 import ./space/vector { Point }
 

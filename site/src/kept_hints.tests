@@ -4,9 +4,9 @@ import test_tabs { open_tab }
 import ./driver {
   click_all, deal, go_to, go_to_deal, open_level, set_die, solve_corner, star, tray, verdict,
 }
-import ./game/progress { SavedGame }
 import ./puzzles/levels { Level }
 import ./saves { plant, stored }
+import ./saving/saved_game { SavedGame }
 
 with test_tabs
 

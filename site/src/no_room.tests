@@ -2,9 +2,9 @@
 import random
 import test_tabs { open_tab }
 import ./driver { click_all, go_to, open_level, solve_corner, star, tray, verdict }
-import ./game/progress { SavedGame }
 import ./puzzles/levels { Level }
 import ./saves { plant, stored }
+import ./saving/saved_game { SavedGame }
 
 with test_tabs
 

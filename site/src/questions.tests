@@ -2,8 +2,8 @@
 import test_tabs { BrowserTab, css, open_tab }
 import ./driver { click_all, deal, go_to_deal, open_level, tray }
 import ./game/play { Step, take_step }
-import ./game/progress { SavedGame }
 import ./saves { plant, plant_game, stored }
+import ./saving/saved_game { SavedGame }
 
 with test_tabs
 

@@ -1,8 +1,9 @@
 // How the page tests read the browser's save, and plant one.
 import json
 import test_tabs { BrowserTab, TabStorageArea, open_tab }
-import ./game/progress { Progress, SavedGame }
 import ./puzzles/levels { Level }
+import ./saving/progress { Progress }
+import ./saving/saved_game { SavedGame }
 
 // This isn't taken from the page's code, since people's saves would be lost if that changed.
 const save_key = "block-of-dice"

@@ -1,9 +1,9 @@
 // Tabs share one save, so these check that none of them loses another's moves, hints or stars.
 import test_tabs { BrowserTab, css, open_tab }
 import ./driver { click_all, go_to, go_to_deal, open_level, state_of, tray, verdict }
-import ./game/progress { SavedGame }
 import ./puzzles/levels { Level }
 import ./saves { plant, plant_game, plant_text, stored }
+import ./saving/saved_game { SavedGame }
 
 with test_tabs
 

@@ -6,12 +6,13 @@ import ../puzzles/levels { Level }
 import ../rules/fit
 import ../rules/judge
 import ../rules/side { Side }
+import ../saving/browser_save { browser_save }
+import ../saving/medal { medal_for }
+import ../saving/saved_game { SavedGame }
 import ./play { Play }
-import ./progress { SavedGame, medal_for }
-import ./saving
 import ./sound
 
-live saved = saving.browser_save(on.change: follow_save())
+live saved = browser_save(on.change: follow_save())
 
 pub var level = @saved.progress.level
 pub var deal_number = @saved.progress.record(@level).game.deal

@@ -8,8 +8,8 @@ import ../rules/model { Model }
 import ../rules/orientation { Orientation, upright }
 import ../rules/side { Side }
 import ../rules/trail { Trail, Way }
+import ../saving/saved_game { SavedGame }
 import ./play { Index, Play, Step, new_play, take_step }
-import ./progress { SavedGame }
 
 // A slot that was guessed, and the whole board as it was then.
 pub data Marking { slot: Int, board: Board }

@@ -4,11 +4,11 @@ import icons { Icon }
 import widgets/dialog
 import ../game/game
 import ../game/navigation
-import ../game/progress { Medal }
 import ../paint/pen { fresh_pen }
 import ../paint/thumbnail { paint_thumbnail }
 import ../puzzles/levels { Level }
 import ../rules/shape { Shape }
+import ../saving/medal { Medal }
 import ../space/vector { Point }
 
 pub view LevelPicker(on.close) {

@@ -2,7 +2,7 @@
 import icons { Icon }
 import ../game/game
 import ../game/navigation
-import ../game/progress { medal_for }
+import ../saving/medal { medal_for }
 import ./level_picker { MedalMark }
 
 pub view Victory(on.choose_level) {

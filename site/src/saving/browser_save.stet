@@ -1,7 +1,9 @@
 // Keeps the player's progress in the browser, where every tab shares it.
 import storage
 import ../puzzles/levels { Level }
-import ./progress { Medal, Progress, SavedGame, read_save }
+import ./medal { Medal }
+import ./progress { Progress, read_save }
+import ./saved_game { SavedGame }
 
 const save_key = "block-of-dice"
 

@@ -1,8 +1,6 @@
-import ../rules/orientation { Orientation, upright }
-import ../rules/side { Side }
-import ../rules/trail { Guess, Way }
-import ./advice
-import ./play { Step, take_step }
+import ../game/play { Step, take_step }
+import ../rules/orientation { Orientation }
+import ../rules/trail { Trail }
 
 test "any game on any level comes back through JSON" (level: Level, steps: List<Step>) {
   var play = SavedGame { deal: 2 }.resume(level), progress = Progress {}
@@ -31,28 +29,6 @@ test "a save from the first version is still read" {
   expect play.board.poses[2] == Orientation { top: :north, south: :top }
 }
 
-test "no save can move a given die" (dice: List<Placing>) {
-  play = SavedGame { dice }.resume(:step)
-  for side in Side.all {
-    expect play.board.slot_shows(0, side) == play.deal.start.slot_shows(0, side)
-  }
-}
-
-test "whatever trail a save has, each of its guesses can be backed out of" (trail: Trail) {
-  var play = SavedGame { trail }.resume(:slab)
-  while play.has_guess() {
-    play.back_out()
-    expect play.chosen_slot() is some(slot) and play.board.empty_slots().has(slot)
-    expect not advice.notes(play, [], false).is_empty()
-  }
-}
-
-test "a saved guess is dropped if its slot is a given die's, or isn't in the block" {
-  guesses = [-1, 0, 1, 3].map(slot => Guess { way: Way { die: 1, slot, pose: upright }, dice: [] })
-  play = SavedGame { trail: Trail { guesses } }.resume(:step)
-  expect play.trail.guesses.map(it => it.way.slot) == [1]
-}
-
 test "a game with an impossible orientation is lost, and its level keeps its star" {
   game = `{"deal":7,"dice":[{"pose":{"top":"top","south":"east"}}]}`
   sound = `{"levels":[["step",{"game":` + game + `,"medal":"gold"}]]}`
@@ -60,7 +36,8 @@ test "a game with an impossible orientation is lost, and its level keeps its sta
   expect json.try_decode<Progress>(sound) is not none
   expect json.try_decode<Progress>(impossible) is none
   expect (read_save(sound) else Progress {}).record(:step).game.deal == 7
-  expect (read_save(impossible) else Progress {}).record(:step) == Record { medal: :gold }
+  record = (read_save(impossible) else Progress {}).record(:step)
+  expect record.game == SavedGame {} and record.medal == :gold
 }
 
 test "whichever word of a save is spoiled, only the star or the game that it's in is lost" {
@@ -140,7 +117,7 @@ test "whatever stands among a save's entries, the others are read just as they w
   expect found.level == whole.level
   for level, record in whole.levels {
     back = found.record(level)
-    deals = record.other_hints.keys() + back.other_hints.keys()
+    deals = record.deals() + back.deals()
     expect back.game == record.game and back.medal == record.medal
     expect deals.all(deal => back.hints_on(deal) == record.hints_on(deal))
   }

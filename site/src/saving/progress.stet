@@ -1,11 +1,9 @@
 // What the browser keeps between visits.
 import json { Json, RawJson }
-import ../puzzles/dealer
 import ../puzzles/levels { Level }
-import ../rules/judge
-import ../rules/placing { Placing, placings_of }
-import ../rules/trail { Trail }
-import ./play { Play }
+import ./medal { Medal }
+import ./record { Record }
+import ./saved_game { SavedGame }
 
 pub type Progress {
   pub readonly level: Level = :corner,
@@ -24,70 +22,6 @@ pub Progress is Json
 
 pub fn Progress.new() -> Progress { Progress {} }
 
-// A level's latest game, the best that the player has ever done there, and how many hints its other
-// deals have had, by their numbers.
-pub type Record {
-  pub readonly game: SavedGame = SavedGame {},
-  pub readonly medal: Medal = :unearned,
-  other_hints: Map<u32, u32> = Map(),
-}
-  claim not @other_hints.has(@game.deal)
-
-pub Record is Json
-
-pub fn Record.hints_on(self, deal: u32) -> u32 {
-  if deal == @game.deal { @game.hints_used } else { @other_hints.get(deal) else 0 }
-}
-
-// The game that a visit to a deal begins with.
-pub fn Record.fresh_game(self, deal: u32) -> SavedGame {
-  SavedGame { deal, hints_used: @hints_on(deal) }
-}
-
-fn Record.raise_hints(edit self, deal: u32, count: u32) {
-  if count <= @hints_on(deal) { return }
-  if deal == @game.deal { @game.hints_used = count } else { @other_hints[deal] = count }
-}
-
-fn Record.raise_medal(edit self, medal: Medal) {
-  if Int(medal) > Int(@medal) { @medal = medal }
-}
-
-// Both deals keep their hints, even any that the new game doesn't know of.
-fn Record.replace_game(edit self, game: SavedGame) {
-  (left_deal, left_hints) = (copy @game.deal, copy @game.hints_used)
-  hints_used = max(game.hints_used, @hints_on(game.deal))
-  _ = @other_hints.swap_remove(game.deal)
-  @game = SavedGame { ..game, hints_used }
-  @raise_hints(left_deal, left_hints)
-}
-
-pub data SavedGame {
-  deal: u32 = 1,
-  dice: List<Placing> = [],
-  trail: Trail = Trail {},
-  hints_used: u32 = 0,
-}
-
-pub SavedGame is Json
-
-// They're in order of merit.
-pub table Medal | label: Str {
-  unearned      | "Not built yet"
-  silver        | "Built with hints"
-  gold          | "Built without a hint"
-}
-
-Medal is Json
-
-pub fn medal_for(play: Play) -> Medal {
-  claim (result == :gold) == (judge.keeps_the_rules(play.board) and play.hints_used == 0)
-  claim (result == :silver) == (judge.keeps_the_rules(play.board) and play.hints_used > 0)
-
-  if not judge.is_solved(play.board) { return :unearned }
-  if play.hints_used == 0 { :gold } else { :silver }
-}
-
 // Gives none if not even the list of levels can be read.
 pub fn read_save(text: Str) -> Progress? {
   // The decoder takes a null for no levels, so it's only trusted if it finds some.
@@ -103,7 +37,7 @@ fn salvage(text: Str) -> Progress? {
   if raw.levels is none { return found }
   for entry in try read_part<List<RawJson>>(raw.levels) {
     (level, parts) = read_part<(Level, RawRecord)>(entry) else continue
-    edit record = found.levels.get_or_insert(level, Record {})
+    edit record = found.levels.get_or_insert(level, Record())
     if read_part<SavedGame>(parts.game) is some(game) { record.replace_game(game) }
     if read_part<Medal>(parts.medal) is some(medal) { record.raise_medal(medal) }
     for pair in (read_part<List<RawJson>>(parts.other_hints) else []) {
@@ -122,7 +56,7 @@ RawRecord is Json
 
 fn read_part<T: Json + Owned>(part: RawJson?) -> T? { json.try_decode<T>(json.encode(try part)) }
 
-pub fn Progress.record(self, level: Level) -> Record { @levels.get(level) else Record {} }
+pub fn Progress.record(self, level: Level) -> Record { @levels.get(level) else Record() }
 
 pub fn Progress.add_game(edit self, level: Level, game: SavedGame, medal: Medal) {
   // No medal is ever lost, and no other level is touched.
@@ -206,7 +140,7 @@ spec fn has_added(
 // `mine` and `latest` both began as `earlier`. The better star stays, the hints that each has had
 // since add up, and the game is this tab's unless another has played.
 spec fn is_merged(after: Record, earlier: Record, mine: Record, latest: Record?) -> Bool {
-  theirs = latest else Record {}
+  theirs = latest else Record()
   game = if latest is none or theirs.game == earlier.game { mine.game } else { theirs.game }
   after.game == SavedGame { ..game, hints_used: after.hints_on(game.deal) }
     and Int(after.medal) == max(Int(mine.medal), Int(theirs.medal))
@@ -222,12 +156,12 @@ spec fn is_merged(after: Record, earlier: Record, mine: Record, latest: Record?)
 fn merged(earlier: Record, mine: Record, latest: Record?) -> Record {
   claim is_merged(result, earlier, mine, latest)
 
-  theirs = latest else Record {}
+  theirs = latest else Record()
   var record = copy mine
   if latest is not none and theirs.game != earlier.game { record.replace_game(theirs.game) }
   record.raise_medal(theirs.medal)
   spec begun = record
-  deals = theirs.other_hints.keys() + [theirs.game.deal]
+  deals = theirs.deals()
   for at, deal in deals {
     invariant record.medal == begun.medal
     invariant record.game == SavedGame { ..begun.game, hints_used: record.game.hints_used }
@@ -249,53 +183,4 @@ fn merged(earlier: Record, mine: Record, latest: Record?) -> Record {
 fn hints_together(earlier: Record, mine: Record, theirs: Record, deal: u32) -> u32 {
   unsaved = max(0, Int(mine.hints_on(deal)) - earlier.hints_on(deal))
   u32.of(unsaved + theirs.hints_on(deal)) else u32.max_value()
-}
-
-pub fn SavedGame.of(play: Play, deal: u32) -> SavedGame {
-  SavedGame {
-    deal,
-    dice: placings_of(play.board),
-    trail: play.trail,
-    hints_used: u32.of(play.hints_used) else u32.max_value(),
-  }
-}
-
-pub fn SavedGame.resume(self, level: Level) -> Play {
-  Play.resumed(dealer.deal(level, @deal), @dice, @trail, @hints_used)
-}
-
-// A game that's saved and resumed has the same deal, with every die as it was, its trail and its
-// hints.
-pub proof fn comes_back(play: Play, level: Level, number: u32) {
-  require identical(play.deal, dealer.deal(level, number))
-  claim if SavedGame.of(play, number).resume(level) returns back {
-    back.deal == play.deal
-      and back.board == play.board
-      and back.trail == play.trail
-      and back.hints_used == min(play.hints_used, u32.max_value())
-  }
-}
-
-// A deal that's gone to is the dealer's for that level and number, with nothing left of any game
-// but its hints.
-pub proof fn starts_afresh(record: Record, level: Level, number: u32) {
-  claim if record.fresh_game(number).resume(level) returns fresh {
-    fresh.deal == dealer.deal(level, number)
-      and fresh.board == fresh.deal.start
-      and fresh.trail == Trail {}
-      and fresh.hints_used == record.hints_on(number)
-      and not fresh.history.can_undo()
-      and not fresh.history.can_redo()
-  }
-}
-
-// A deal that has had a hint never earns gold, whether it's gone to or resumed. No move lowers a
-// game's count of hints, so `later` stands for whatever is played from there.
-pub proof fn is_never_gold(record: Record, level: Level, number: u32, later: Play) {
-  require record.hints_on(number) > 0
-  claim every game in [record.fresh_game(number), record.game] {
-    if game.deal == number and game.resume(level) returns start {
-      later.hints_used < start.hints_used or medal_for(later) != :gold
-    }
-  }
 }
