@@ -2,7 +2,8 @@
 import storage
 import ../puzzles/levels { Level }
 import ./medal { Medal }
-import ./progress { Progress, read_save }
+import ./progress { Progress }
+import ./reading { read_save }
 import ./saved_game { SavedGame }
 
 const save_key = "block-of-dice"

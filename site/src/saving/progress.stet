@@ -1,5 +1,5 @@
 // What the browser keeps between visits.
-import json { Json, RawJson }
+import json { Json }
 import ../puzzles/levels { Level }
 import ./medal { Medal }
 import ./record { Record }
@@ -22,39 +22,9 @@ pub Progress is Json
 
 pub fn Progress.new() -> Progress { Progress {} }
 
-// Gives none if not even the list of levels can be read.
-pub fn read_save(text: Str) -> Progress? {
-  // The decoder takes a null for no levels, so it's only trusted if it finds some.
-  if json.try_decode<Progress>(text) is some(whole) and not whole.levels.is_empty() { return whole }
-  salvage(text)
+pub fn Progress.of(level: Level, take levels: Map<Level, Record>) -> Progress {
+  Progress { level, levels }
 }
-
-// A save may be damaged, or from a version with other levels. Each part of it stands by itself, and
-// only adds to what has been found, since a damaged entry may have another level's name.
-fn salvage(text: Str) -> Progress? {
-  raw = try json.try_decode<RawProgress>(text)
-  var found = Progress { level: read_part<Level>(raw.level) else :corner }
-  if raw.levels is none { return found }
-  for entry in try read_part<List<RawJson>>(raw.levels) {
-    (level, parts) = read_part<(Level, RawRecord)>(entry) else continue
-    edit record = found.levels.get_or_insert(level, Record())
-    if read_part<SavedGame>(parts.game) is some(game) { record.replace_game(game) }
-    if read_part<Medal>(parts.medal) is some(medal) { record.raise_medal(medal) }
-    for pair in (read_part<List<RawJson>>(parts.other_hints) else []) {
-      if read_part<(u32, u32)>(pair) is some((deal, count)) { record.raise_hints(deal, count) }
-    }
-  }
-
-  found
-}
-
-data RawProgress { level: RawJson?, levels: RawJson? }
-RawProgress is Json
-
-data RawRecord { game: RawJson?, medal: RawJson?, other_hints: RawJson? }
-RawRecord is Json
-
-fn read_part<T: Json + Owned>(part: RawJson?) -> T? { json.try_decode<T>(json.encode(try part)) }
 
 pub fn Progress.record(self, level: Level) -> Record { @levels.get(level) else Record() }
 
