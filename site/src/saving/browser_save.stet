@@ -2,14 +2,15 @@
 import storage
 import ../puzzles/levels { Level }
 import ./medal { Medal }
+import ./merging { merged }
 import ./progress { Progress }
 import ./reading { read_save }
 import ./saved_game { SavedGame }
 
 const save_key = "block-of-dice"
 
-// This tab's progress, and the save that it was last brought up to date with.
-data Unsaved { progress: Progress, stored: Progress }
+// The save that this tab was last brought up to date with, and its own progress since.
+data Unsaved { base: Progress, mine: Progress }
 
 // `on.change` runs after each `add_game`, and whenever another tab's save has been taken in.
 pub helper browser_save(on.change) {
@@ -42,7 +43,7 @@ pub helper browser_save(on.change) {
     },
   )
 
-  pub live progress = @unsaved?.progress else @slot.value
+  pub live progress = @unsaved?.mine else @slot.value
 
   pub live is_unreadable =
     @slot.is_unreadable or (@slot.found is none and @earlier_text is not none and @earlier is none)
@@ -60,7 +61,7 @@ pub helper browser_save(on.change) {
     }
 
     @unsaved = if @slot.has_failed {
-      Unsaved { progress: @slot.value, stored: stored() }
+      Unsaved { base: stored(), mine: @slot.value }
     } else {
       none
     }
@@ -70,11 +71,9 @@ pub helper browser_save(on.change) {
   }
 
   fn catch_up() {
-    mine = @unsaved else return
+    Unsaved { base, mine } = @unsaved else return
     latest = stored()
-    var merged = copy latest
-    merged.add_unsaved(mine.stored, mine.progress)
-    @unsaved = Unsaved { progress: merged, stored: latest }
+    @unsaved = Unsaved { base: latest, mine: merged(base, mine, latest) }
   }
 
   fn stored() -> Progress {
