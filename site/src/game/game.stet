@@ -12,7 +12,7 @@ import ../saving/saved_game { SavedGame }
 import ./play { Play }
 import ./sound
 
-live saved = browser_save(on.change: follow_save())
+live saved = browser_save(on.outside_change: follow_save())
 
 pub var level = @saved.progress.level
 pub var deal_number = @saved.progress.record(@level).game.deal
@@ -101,7 +101,10 @@ fn resume(game: SavedGame) {
   @pointed_slot = none
 }
 
-fn save() { @saved.add_game(@level, @current, medal_for(@play)) }
+fn save() {
+  @saved.add_game(@level, @current, medal_for(@play))
+  follow_save()
+}
 
 // Shows the save's game of this level, if that isn't the one on the page. Another tab may have
 // played it, or this tab's own move may just have been dropped, or had other hints added to it.

@@ -9,74 +9,65 @@ import ./saved_game { SavedGame }
 
 const save_key = "block-of-dice"
 
-// The save that this tab was last brought up to date with, and its own progress since.
-data Unsaved { base: Progress, mine: Progress }
+// How a tab stands with the save.
+// 1. It opens in step. The slot holds its progress, and takes in what other tabs save.
+// 2. Each move makes it write. If it had missed a save, the slot tells of that before the move is
+//    added. That news isn't passed on, since following it would take the move back.
+// 3. If the write succeeds it's in step again, and otherwise it's out of room. A slot that has
+//    failed neither takes in another tab's save nor adds to it. So until a write succeeds, the tab
+//    holds its own progress, watches the storage itself, and writes the merge of the two.
+type State = in_step | writing | out_of_room(base: Progress, mine: Progress)
 
-// `on.change` runs after each `add_game`, and whenever another tab's save has been taken in.
-pub helper browser_save(on.change) {
-  // Earlier versions saved in `:local`. What they left stands in until this one's first save.
-  var earlier_text = Storage.get(:local, save_key)
-  live earlier = read_save(@earlier_text else "")
+// `on.outside_change` runs when another tab's save has been taken in, other than by `add_game`.
+pub helper browser_save(on.outside_change) {
+  var state = State.in_step
+
+  // Older versions saved in `:local`. What they left stands in until this one's first save.
+  var old_version_text = Storage.get(:local, save_key)
+  live old_version = read_save(@old_version_text else "")
 
   // `:unsent` is the area that outlasts a crash of the browser.
   live slot = storage.slot(
     save_key,
-    @earlier else Progress(),
+    @old_version else Progress(),
     from_text: read_save,
     area: :unsent,
-    on.outside_change: if not @is_saving { on.change() },
+    on.outside_change: if @state is :in_step { on.outside_change() },
   )
 
-  // The slot tells of a save that it had missed before it makes a change. Following it then would
-  // take back the move that's being saved.
-  var is_saving = false
-
-  // Once a save has failed, the slot neither takes in another tab's nor adds to it. So until one
-  // succeeds, both are done here.
-  var unsaved: Unsaved? = none
-
-  live other_tabs = storage.watch(
+  live watch = storage.watch(
     save_key,
-    on.outside_change: if @unsaved is not none {
-      catch_up()
-      on.change()
+    on.outside_change: if @state is :out_of_room(base, mine) {
+      latest = read_latest()
+      @state = :out_of_room(base: latest, mine: merged(base, mine, latest))
+      on.outside_change()
     },
   )
 
-  pub live progress = @unsaved?.mine else @slot.value
+  pub live progress = if @state is :out_of_room(_, mine) { mine } else { @slot.value }
 
-  pub live is_unreadable =
-    @slot.is_unreadable or (@slot.found is none and @earlier_text is not none and @earlier is none)
+  pub live is_unreadable = @slot.is_unreadable
+    or (@slot.found is none and @old_version_text is not none and @old_version is none)
 
+  // Afterward `progress` may have another game for this level, if this tab had missed a save.
   pub fn add_game(level: Level, game: SavedGame, medal: Medal) {
     known = copy @progress.record(level).game
-    @is_saving = true
-    catch_up()
-    if @unsaved is none {
-      @slot.change(it => it.add_game_unless_overtaken(level, known, game, medal))
-    } else {
-      var next = copy @progress
+    if replace(edit @state, :writing) is :out_of_room(base, mine) {
+      var next = merged(base, mine, read_latest())
       next.add_game_unless_overtaken(level, known, game, medal)
       @slot.set(next)
-    }
-
-    @unsaved = if @slot.has_failed {
-      Unsaved { base: stored(), mine: @slot.value }
     } else {
-      none
+      @slot.change(it => it.add_game_unless_overtaken(level, known, game, medal))
     }
 
-    @is_saving = false
-    on.change()
+    @state = if @slot.has_failed {
+      :out_of_room(base: read_latest(), mine: @slot.value)
+    } else {
+      :in_step
+    }
   }
 
-  fn catch_up() {
-    Unsaved { base, mine } = @unsaved else return
-    latest = stored()
-    @unsaved = Unsaved { base: latest, mine: merged(base, mine, latest) }
-  }
-
-  fn stored() -> Progress {
-    read_save(Storage.get(:unsent, save_key) else "") else @earlier else Progress()
+  fn read_latest() -> Progress {
+    read_save(Storage.get(:unsent, save_key) else "") else @old_version else Progress()
   }
 }

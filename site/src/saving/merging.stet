@@ -13,7 +13,9 @@ pub fn merged(base: Progress, mine: Progress, latest: Progress) -> Progress {
 
   // No hint that's in the browser is forgotten.
   claim every level: Level {
-    every deal: u32 { result.record(level).hints_on(deal) >= latest.record(level).hints_on(deal) }
+    every deal: u32 {
+      result.record(level).hints_on(deal) >= latest.record(level).hints_on(deal)
+    }
   }
 
   var records = copy latest.levels

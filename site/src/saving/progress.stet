@@ -51,8 +51,8 @@ spec fn holds_game(game: SavedGame, before: Record, after: Record) -> Bool {
     }
 }
 
-// If the tab has been overtaken, the other tab's game stands, or its moves would be lost. This
-// tab's game and star are dropped.
+// `known` is the level's game as this tab last heard of it. If another tab has played on since
+// then, its game stands, or its moves would be lost. This tab's game and star are dropped.
 pub fn Progress.add_game_unless_overtaken(
   edit self,
   level: Level,
@@ -73,7 +73,7 @@ pub fn Progress.add_game_unless_overtaken(
   if @has_overtaken(level, known) { @level = level } else { @add_game(level, game, medal) }
 }
 
-// Whether another tab has saved a game on a level since this one last knew its game to be `known`.
+// Whether this save has a game on the level that isn't the one that a tab knew of.
 pub fn Progress.has_overtaken(self, level: Level, known: SavedGame) -> Bool {
   @levels.get(level) is some(record) and record.game != known
 }

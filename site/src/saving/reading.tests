@@ -1,4 +1,3 @@
-import ../game/play
 import ../rules/orientation { Orientation }
 import ../rules/trail { Trail }
 
