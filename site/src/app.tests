@@ -6,6 +6,15 @@ import ./space/vector { Point }
 
 with test_tabs
 
+test "the first block is built as README.md shows" {
+  tab = open_tab("/")
+  driver.click_all(tab, ["Die 2", "Layer 2, B2"])
+  expect driver.status(tab) == ["3 pairs of faces disagree. Roll the die, or try another."]
+  driver.click_all(tab, ["Roll up", "Roll left"])
+  expect driver.verdict(tab) == "Corner built Without a hint."
+  expect driver.star(tab, :corner) == "Built without a hint"
+}
+
 test "a die goes from the tray to the slot that's clicked on the canvas" {
   tab = open_tab("/")
   expect tray(tab) == ["141807"] and state_of(tab, "Layer 2, B2") == "vacant"
